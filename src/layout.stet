@@ -1,0 +1,158 @@
+// A layout is what a screen could show: its slots from the top down, each with its candidate cards
+// from best to worst. Every time in it counts from the start of the assembly.
+import json { Json }
+import ./templates { Template }
+
+pub data Layout {
+  deadline: Duration,
+  optional_by: Duration,   // From then on, no card waits for an optional field.
+  batch_window: Duration,  // How long a lookup may wait for others to join it.
+  slots: List<Slot>,
+}
+
+pub data Slot { name: Text, cards: List<Card> }
+
+pub data Card {
+  name: Text,
+  start_by: Duration,  // When its lookups start, even if a higher card is still waiting.
+  lookups: List<Lookup>,
+  merchant: Template?,
+  required: List<Field>,
+  optional: List<Field>,
+}
+
+// The key refers only to earlier lookups of the same card, so there are no cycles.
+pub data Lookup { service: Text, key: Template }
+
+pub data Field { name: Text, value: Template }
+
+// A layout that's well-formed JSON of the right shape, but makes no sense.
+pub data Invalid { message: Text }
+
+pub type Milliseconds = Int where it >= 0
+type Name = Text where not it.is_blank(), "can't be blank"
+type LookupName = Text where is_lookup_name(it), "can't be blank, or have a dot or a brace"
+
+fn is_lookup_name(name: Str) -> Bool {
+  not (name.is_blank() or name.has('.') or name.has('{') or name.has('}'))
+}
+
+data LayoutJson is Json {
+  deadline_ms: Milliseconds,
+  optional_by_ms: Milliseconds? = none,
+  batch_window_ms: Milliseconds = 5,
+  slots: List<SlotJson>,
+}
+
+data SlotJson { name: Name, cards: List<CardJson> }
+
+data CardJson {
+  name: Name,
+  start_by_ms: Milliseconds? = none,
+  lookups: List<LookupJson> = [],
+  merchant: Text? = none,
+  required: Map<Text, Text>,
+  optional: Map<Text, Text> = Map(),
+}
+
+data LookupJson { name: LookupName, service: Text, key: Text }
+
+// Reads a layout whose cards may use the services with these names.
+pub fn read(source: [u8], services: Set<Text>) -> Layout {
+  given = json.decode_strict<LayoutJson>(source)
+  deadline = Duration.from_ms(given.deadline_ms)
+  refuse_repeats(given.slots.map(slot => slot.name), "slots")
+
+  Layout {
+    deadline,
+    optional_by: time_within(given.optional_by_ms, deadline, "optional_by_ms")
+      else deadline - deadline / 4,
+    batch_window: Duration.from_ms(given.batch_window_ms),
+    slots: given.slots.map(slot => {
+      read_slot(slot, deadline, services) catch e { fail e.inside("slot", slot.name) }
+    }),
+  }
+}
+
+fn read_slot(given: SlotJson, deadline: Duration, services: Set<Text>) -> Slot {
+  refuse_repeats(given.cards.map(card => card.name), "cards")
+
+  var cards = List<Card>()
+  for rank, card in given.cards {
+    cards.push(
+      {
+        start_by = time_within(card.start_by_ms, deadline, "start_by_ms")
+          else usual_start(rank, given.cards.size, deadline)
+        read_card(card, start_by, services)
+      } catch e {
+        fail e.inside("card", card.name)
+      }
+    )
+  }
+
+  Slot { name: given.name, cards }
+}
+
+// Spreads a slot's cards over the first half of the time, so that even the last has half of it.
+fn usual_start(rank: Size, card_count: Size, deadline: Duration) -> Duration {
+  require rank < card_count
+
+  if rank == 0 { 0s } else { deadline / 2 / (card_count - 1) * rank }
+}
+
+fn read_card(given: CardJson, start_by: Duration, services: Set<Text>) -> Card {
+  names: List<Text> = given.lookups.map(lookup => lookup.name)
+  refuse_repeats(names, "lookups")
+  refuse_repeats(given.required.keys() + given.optional.keys(), "fields")
+
+  var lookups = List<Lookup>()
+  for position, lookup in given.lookups {
+    if not services.has(lookup.service) {
+      fail Invalid { message: "there's no service named \"{lookup.service}\"" }
+    }
+
+    key = read_template(lookup.key, names[..position], "the key of \"{lookup.name}\"")
+    lookups.push(Lookup { service: lookup.service, key })
+  }
+
+  Card {
+    name: given.name,
+    start_by,
+    lookups,
+    merchant: given.merchant.map(source => read_template(source, names, "the merchant")),
+    required: read_fields(given.required, names),
+    optional: read_fields(given.optional, names),
+  }
+}
+
+fn read_fields(given: Map<Text, Text>, lookup_names: [Text]) -> List<Field> {
+  given.map((name, source) => Field {
+    name,
+    value: read_template(source, lookup_names, "the field \"{name}\""),
+  })
+}
+
+fn read_template(source: Str, lookup_names: [Text], subject: Str) -> Template {
+  templates.parse(source, lookup_names) catch mistake {
+    fail Invalid { message: "{subject} {mistake.message()}" }
+  }
+}
+
+fn time_within(given: Milliseconds?, deadline: Duration, setting: Str) -> Duration? {
+  time = Duration.from_ms(try given)
+  if time > deadline { fail Invalid { message: "{setting} is after the deadline" } }
+  time
+}
+
+fn refuse_repeats(names: [Text], plural: Str) {
+  var seen = Set<Text>()
+  for name in names {
+    if not seen.add(name) {
+      fail Invalid { message: "two {plural} are named \"{name}\"" }
+    }
+  }
+}
+
+fn Invalid.inside(self, kind: Str, name: Str) -> Invalid {
+  Invalid { message: "{kind} \"{name}\": {@message}" }
+}

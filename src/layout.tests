@@ -1,0 +1,84 @@
+import json
+
+fn read_text(source: Str) -> Layout { read(source, Set.of(["shops"])) }
+
+fn with_cards(cards: Str) -> Text {
+  `{"deadline_ms": 400, "slots": [{"name": "top", "cards": [` + cards + `]}]}`
+}
+
+// What the reader says about a card named "a" with these other members.
+fn complaint(members: Str) -> Text {
+  _ = read_text(with_cards(`{"name": "a", ` + members + `}`)) catch Invalid(e) {
+    return e.message.trim_prefix(`slot "top": card "a": `)
+  }
+
+  "accepted"
+}
+
+test "times that aren't given follow from the deadline" {
+  layout = read_text(with_cards(`
+    {"name": "a", "required": {}}, {"name": "b", "required": {}},
+    {"name": "c", "required": {}}
+    `))
+  expect layout.deadline == 400ms and layout.optional_by == 300ms and layout.batch_window == 5ms
+  expect layout.slots[0].cards.map(card => card.start_by) == [0ms, 100ms, 200ms]
+}
+
+test "a card may set its own start, up to the deadline" {
+  layout = read_text(with_cards(`{"name": "a", "start_by_ms": 400, "required": {}}`))
+  expect layout.slots[0].cards[0].start_by == 400ms
+  expect complaint(`"start_by_ms": 401, "required": {}`) == "start_by_ms is after the deadline"
+}
+
+test "a key may refer only to earlier lookups" {
+  expect complaint(`
+    "required": {"t": "{y.name}"}, "lookups": [
+    {"name": "x", "service": "shops", "key": "1"},
+    {"name": "y", "service": "shops", "key": "{x.next}"}]
+    `)
+    == "accepted"
+  expect complaint(`"required": {}, "lookups": [{"name": "x", "service": "shops", "key": "{x.a}"}]`)
+    == `the key of "x" refers to "x", which isn't an earlier lookup of this card`
+}
+
+test "a mistake in a card is named" {
+  expect complaint(`"required": {}, "lookups": [{"name": "x", "service": "maps", "key": "1"}]`)
+    == `there's no service named "maps"`
+  expect complaint(`"required": {"t": " "}`) == `the field "t" can't be blank`
+  expect complaint(`"required": {}, "merchant": ""`) == `the merchant can't be blank`
+  expect complaint(`"required": {"t": "a"}, "optional": {"t": "b"}`) == `two fields are named "t"`
+  expect complaint(`
+    "required": {}, "lookups": [{"name": "x", "service": "shops", "key": "1"},
+    {"name": "x", "service": "shops", "key": "2"}]
+    `)
+    == `two lookups are named "x"`
+}
+
+test "slots, and the cards of one slot, have different names" {
+  expect read_text(
+    with_cards(`{"name": "a", "required": {}}, {"name": "a", "required": {}}`)
+  ) fails Invalid { message: `slot "top": two cards are named "a"` }
+  expect read_text(`
+    {"deadline_ms": 1, "slots": [{"name": "s", "cards": []},
+    {"name": "s", "cards": []}]}
+    `) fails Invalid { message: `two slots are named "s"` }
+}
+
+test "a negative time or a misspelled member is refused" {
+  expect read_text(`{"deadline_ms": -1, "slots": []}`) fails json.Error { path: "deadline_ms", .. }
+  expect read_text(with_cards(`{"name": "a", "required": {}, "merchnat": "m"}`)) fails json.Error {
+    ..,
+  }
+}
+
+// Changes one byte of a valid layout, or cuts it off there.
+test "a damaged layout is read or refused, without a panic" (position: u16, new_byte: u8?) {
+  var source = with_cards(`
+    {"name": "a", "merchant": "{x.id}", "required": {"t": "At {x.name}"},
+    "lookups": [{"name": "x", "service": "shops", "key": "1"}]}
+    `)
+    .into_bytes()
+  index = Int(position) % source.size
+  if new_byte is some(byte) { source[index] = byte } else { source.truncate(index) }
+  _ = read(source, Set.of(["shops"])) catch _ { return }
+}
