@@ -1,0 +1,66 @@
+// Decides which cards are worth fetching data for. Starting every card at once would waste calls,
+// and waiting for each to fail would leave the next no time.
+import ./cards { Progress }
+import ./layout { Card }
+import ./lookups { Answers, Query }
+import ./screen { Screen }
+
+pub data CardId { slot: Size, rank: Size }
+
+pub data Plan {
+  wanted: List<(CardId, List<Query>)> = [],
+  next_start: Duration? = none,  // When the next card that's held back is due to start.
+}
+
+// The merchants that some unsent slots may still take.
+type Rivals { merchants: Set<Text> = Set(), has_unknown: Bool = false }
+
+// A card starts at its own time, or sooner if the one above it had its turn and was dropped.
+// Nothing starts below a card that's sure to be available.
+pub fn plan(screen: Screen, answers: Answers, now: Duration) -> Plan {
+  var plan = Plan {}, above = Rivals {}
+  for slot in screen.sent.size..screen.layout.slots.size {
+    var has_turn = true, contenders = Rivals {}
+    for rank, card in screen.layout.slots[slot].cards {
+      progress = cards.assess(card, answers)
+      has_turn = has_turn or now >= card.start_by
+      if screen.reason_to_drop(progress) is not none {
+        if not has_turn { plan.wake_by(card.start_by) }
+        continue
+      }
+
+      if not has_turn {
+        plan.wake_by(card.start_by)
+      } else if not progress.unanswered.is_empty() {
+        plan.wanted.push((CardId { slot, rank }, progress.unanswered))
+      }
+
+      has_turn = false
+      contenders.add(card, progress)
+      if progress.state is :ready(_) and not above.may_take(progress.merchant) { break }
+    }
+
+    above.add_all(contenders)
+  }
+
+  plan
+}
+
+fn Plan.wake_by(edit self, time: Duration) { @next_start = min(@next_start else time, time) }
+
+fn Rivals.add(edit self, card: Card, progress: Progress) {
+  if progress.merchant is some(merchant) {
+    @merchants.add(merchant)
+  } else if card.merchant is not none {
+    @has_unknown = true
+  }
+}
+
+fn Rivals.add_all(edit self, other: Rivals) {
+  @merchants.add_all(other.merchants)
+  @has_unknown = @has_unknown or other.has_unknown
+}
+
+fn Rivals.may_take(self, merchant: Text?) -> Bool {
+  merchant is some(id) and (@has_unknown or @merchants.has(id))
+}
