@@ -1,0 +1,66 @@
+// The whole state of one screen's assembly. It's told the time and the replies, and says what to do
+// next, so it never waits itself.
+import ./batches { BatchLimit, Batcher, Call }
+import ./fallbacks { CardId }
+import ./layout { Layout }
+import ./lookups { Answer, Answers, Query, Record }
+import ./screen { Screen }
+
+// A service leaves out the keys that it has no record for.
+pub type Reply = answered(Map<Text, Record>) | failed
+
+pub type Outcome = answered(Duration) | failed(Duration) | unanswered
+pub data CallRecord { call: Call, sent_at: Duration, outcome: Outcome = :unanswered }
+
+pub type Assembly {
+  pub readonly screen: Screen,
+  pub readonly calls: List<CallRecord> = [],            // A call's number is its position here.
+  pub readonly started: Map<CardId, Duration> = Map(),  // When each card first wanted a lookup.
+  answers: Answers = Map(),
+  batcher: Batcher,
+}
+
+pub fn Assembly.new(take layout: Layout, take limits: Map<Text, BatchLimit>) -> Assembly {
+  batcher = Batcher(layout.batch_window, layout.deadline, limits)
+  Assembly { screen: Screen(layout), batcher }
+}
+
+// Adds the slots that are settled to `screen.sent`, and the calls that are due to `calls`. Returns
+// when to advance again if no reply comes first, or none once the screen is finished.
+pub fn Assembly.advance(edit self, now: Duration) -> Duration? {
+  @screen.send_settled(@answers, now)
+  if @screen.is_finished() { return none }
+
+  plan = fallbacks.plan(@screen, @answers, now)
+  for (card, queries) in plan.wanted {
+    if not @started.has(card) { @started[card] = now }
+    for query in queries {
+      if @batcher.add(query, now) is some(call) { @calls.push(CallRecord { call, sent_at: now }) }
+    }
+  }
+
+  for call in @batcher.take_due(now) { @calls.push(CallRecord { call, sent_at: now }) }
+
+  var wake_at = @screen.layout.deadline
+  if now < @screen.layout.optional_by { wake_at = min(wake_at, @screen.layout.optional_by) }
+  if plan.next_start is some(time) { wake_at = min(wake_at, time) }
+  if @batcher.next_due() is some(time) { wake_at = min(wake_at, time) }
+  wake_at
+}
+
+pub fn Assembly.receive(edit self, call_number: Size, reply: Reply, now: Duration) {
+  require call_number < @calls.size and @calls[call_number].outcome is :unanswered
+
+  edit record = @calls[call_number]
+  record.outcome = if reply is :failed { :failed(now) } else { :answered(now) }
+  for key in record.call.keys {
+    @answers[Query { service: record.call.service, key }] = reply.answer_for(key)
+  }
+}
+
+fn Reply.answer_for(self, key: Str) -> Answer {
+  match self {
+    :answered(records) => :found(records.get(key) else return :no_record)
+    :failed => :call_failed
+  }
+}
