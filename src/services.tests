@@ -1,0 +1,34 @@
+import sim
+
+const stand_ins = `
+  {"shops": {"latency_ms": 40, "max_batch": 2, "slow_keys": {"b": 90},
+             "records": {"a": {"name": "Pho 9"}}},
+   "orders": {"latency_ms": 10, "down": true}}
+  `
+
+// Returns the reply to one call, and how long it took.
+fn timed_fetch(service: Str, keys: List<Text>) -> (Reply, Duration) {
+  sim.set_max_delay(0ms)
+  with Services = read_stand_ins(stand_ins) {
+    start = Clock.monotonic()
+    :ok(reply) = Services.fetch(service, keys) else panic("nothing interrupts the call")
+    (reply, Clock.monotonic() - start)
+  }
+}
+
+test "a stand-in returns the records that it has, after its latency" {
+  record: Record = Map.of_pairs([("name", "Pho 9")])
+  expect timed_fetch("shops", ["a", "z"]) == (:answered(Map.of_pairs([("a", record)])), 40ms)
+}
+
+test "a slow key holds up its whole call" { expect timed_fetch("shops", ["a", "b"]).1 == 90ms }
+
+test "a call fails if the service is down, or is given too many keys" {
+  expect timed_fetch("orders", ["a"]) == (:failed, 10ms)
+  expect timed_fetch("shops", ["a", "y", "z"]) == (:failed, 40ms)
+  expect read_stand_ins(stand_ins).batch_limits() == Map.of_pairs([("shops", 2)])
+}
+
+test "a batch limit of 0 is refused" {
+  expect read_stand_ins(`{"s": {"latency_ms": 1, "max_batch": 0}}`) fails json.Error { .. }
+}
