@@ -1,0 +1,128 @@
+// What the program prints: a line of JSON for each slot, and then the lines of the trace.
+import json { Json }
+import ./assembly { Assembly, CallRecord }
+import ./cards { Content, Lack }
+import ./fallbacks { CardId }
+import ./layout { Layout, Slot }
+import ./lookups { Query }
+import ./screen { Choice, Drop }
+
+pub type Line = slot(SlotLine) | card(CardLine) | call(CallLine) | done(DoneLine)
+
+pub Line is Json { tag = :member("type") }
+
+pub data SlotLine {
+  slot: Text,
+  at_ms: Int,
+  card: Text? = none,
+  merchant: Text? = none,
+  fields: Map<Text, Text> = Map(),
+}
+
+pub type Verdict = chosen | failed | ruled_out | out_of_time | outranked
+pub data CardLine { slot: Text, card: Text, verdict: Verdict, why: Text, started_ms: Int? }
+
+pub type CallOutcome = answered | failed | abandoned
+
+pub data CallLine {
+  service: Text,
+  keys: List<Text>,
+  sent_ms: Int,
+  outcome: CallOutcome,
+  ended_ms: Int?,
+}
+
+pub data DoneLine { slots: Int, empty_slots: Int, calls: Int, keys: Int }
+
+pub fn Line.printed(self) -> Text { json.encode(self) + "\n" }
+
+pub fn slot_line(slot: Slot, choice: Choice) -> Line {
+  content = choice.shown else return :slot(SlotLine { slot: slot.name, at_ms: choice.at.ms() })
+  :slot(SlotLine {
+    slot: slot.name,
+    at_ms: choice.at.ms(),
+    card: slot.cards[choice.dropped.size].name,
+    merchant: content.merchant,
+    fields: content.fields,
+  })
+}
+
+// A line for every card and every call, and then the totals.
+pub fn closing_trace(assembly: Assembly) -> List<Line> {
+  require assembly.screen.is_finished()
+
+  layout = assembly.screen.layout
+  var lines = List<Line>()
+  for position, slot in layout.slots {
+    for rank, card in slot.cards {
+      (verdict, why) = explain(layout, slot, assembly.screen.sent[position], rank)
+      started_ms = assembly.started.get(CardId { slot: position, rank }).map(time => time.ms())
+      lines.push(:card(CardLine { slot: slot.name, card: card.name, verdict, why, started_ms }))
+    }
+  }
+
+  for record in assembly.calls { lines.push(call_line(record)) }
+  lines.push(:done(DoneLine {
+    slots: layout.slots.size,
+    empty_slots: assembly.screen.sent.count(choice => choice.shown is none),
+    calls: assembly.calls.size,
+    keys: assembly.calls.sum(record => record.call.keys.size),
+  }))
+
+  lines
+}
+
+fn explain(layout: Layout, slot: Slot, choice: Choice, rank: Size) -> (Verdict, Text) {
+  if choice.dropped.get(rank) is some(drop) { return explain_drop(layout, drop) }
+
+  content = choice.shown else panic("an empty slot has dropped all of its cards")
+  if rank == choice.dropped.size { return (:chosen, explain_choice(content, rank)) }
+  (:outranked, "{slot.cards[choice.dropped.size].name} ranks higher, and was shown")
+}
+
+fn explain_drop(layout: Layout, drop: Drop) -> (Verdict, Text) {
+  match drop {
+    :failed(lack) => (:failed, describe_lack(lack))
+    :out_of_time(lack) => (:out_of_time, describe_lack(lack))
+    :ruled_out(clash) =>
+      (:ruled_out, "merchant {clash.merchant} is already in {layout.slots[clash.slot].name}")
+  }
+}
+
+fn explain_choice(content: Content, rank: Size) -> Text {
+  var why: Text = if rank == 0 { "first choice" } else { "every higher card was dropped" }
+  for lack in content.left_out { why.add("; {describe_lack(lack)}") }
+  why
+}
+
+fn describe_lack(lack: Lack) -> Text {
+  need: Str = match lack.need {
+    :merchant => "merchant"
+    :field(name) => name
+  }
+
+  match lack.gap {
+    :awaiting(query) => "no {need}: {describe_query(query)} didn't arrive in time"
+    :call_failed(query) => "no {need}: the call for {describe_query(query)} failed"
+    :no_record(query) => "no {need}: {describe_query(query)} doesn't exist"
+    :no_field(query, field) => "no {need}: {describe_query(query)} has no {field}"
+  }
+}
+
+fn describe_query(query: Query) -> Text { "{query.service}/{query.key}" }
+
+fn call_line(record: CallRecord) -> Line {
+  (outcome, ended_ms): (CallOutcome, Int?) = match record.outcome {
+    :answered(time) => (:answered, time.ms())
+    :failed(time) => (:failed, time.ms())
+    :unanswered => (:abandoned, none)
+  }
+
+  :call(CallLine {
+    service: record.call.service,
+    keys: record.call.keys,
+    sent_ms: record.sent_at.ms(),
+    outcome,
+    ended_ms,
+  })
+}

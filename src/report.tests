@@ -1,0 +1,67 @@
+import ./samples { layout_of, plain_card, shop_card }
+
+// The shops a and b are the same merchant, c has no name, d doesn't exist, and orders never
+// answers.
+fn finished_assembly() -> Assembly {
+  var assembly = Assembly(
+    layout_of([
+      [shop_card("a"), plain_card],
+      [shop_card("b"), shop_card("c"), shop_card("d")],
+      [samples.reorder_card, plain_card],
+    ]),
+    Map(),
+  )
+  m1: Map<Text, Text> = Map.of_pairs([("id", "m1"), ("name", "Pho \"9\"")])
+  records: Map<Text, Map<Text, Text>> =
+    Map.of_pairs([("a", m1), ("b", m1), ("c", Map.of_pairs([("id", "m2")]))])
+
+  var now = 0ms
+  while assembly.advance(now) is some(wake_at) {
+    open = assembly.calls.find_where(record => {
+      record.call.service == "shops" and record.outcome is :unanswered
+    })
+
+    now = if open is none { wake_at } else { now + 10ms }
+    if open is some(number) { assembly.receive(number, :answered(records), now) }
+  }
+
+  assembly
+}
+
+test "a slot's line has its card, or only its name if it's empty" {
+  screen = finished_assembly().screen
+  expect slot_line(screen.layout.slots[0], screen.sent[0]).printed()
+    == `
+      {"type":"slot","slot":"s0","at_ms":15,"card":"a","merchant":"m1","fields":{"title":"Pho \"9\""}}
+      `
+      + "\n"
+  expect slot_line(screen.layout.slots[1], screen.sent[1]).printed()
+    == `{"type":"slot","slot":"s1","at_ms":45,"fields":{}}` + "\n"
+}
+
+test "the trace explains every card" {
+  explanations = closing_trace(finished_assembly()).filter_map(line => {
+    :card(card) = line else return none
+    "{card.slot} {card.card} {card.verdict.name}: {card.why}"
+  })
+
+  expect explanations == [
+    "s0 a chosen: first choice",
+    "s0 plain outranked: a ranks higher, and was shown",
+    "s1 b ruled_out: merchant m1 is already in s0",
+    "s1 c failed: no title: shops/c has no name",
+    "s1 d failed: no merchant: shops/d doesn't exist",
+    "s2 reorder out_of_time: no merchant: orders/ann didn't arrive in time",
+    "s2 plain chosen: every higher card was dropped",
+  ]
+}
+
+test "the trace ends with every call and the totals" {
+  expect closing_trace(finished_assembly())[7..].map(line => json.encode(line)) == [
+    `{"type":"call","service":"shops","keys":["a","b"],"sent_ms":5,"outcome":"answered","ended_ms":15}`,
+    `{"type":"call","service":"orders","keys":["ann"],"sent_ms":5,"outcome":"abandoned"}`,
+    `{"type":"call","service":"shops","keys":["c"],"sent_ms":20,"outcome":"answered","ended_ms":30}`,
+    `{"type":"call","service":"shops","keys":["d"],"sent_ms":35,"outcome":"answered","ended_ms":45}`,
+    `{"type":"done","slots":3,"empty_slots":1,"calls":4,"keys":5}`,
+  ]
+}
