@@ -1,0 +1,101 @@
+// Runs an assembly in real time. One task owns its state, each call has a task of its own, and
+// another writes the output, so that neither a slow service nor a slow reader holds up the rest.
+import queue { Queue }
+import tasks
+import ./assembly { Assembly, Reply }
+import ./batches { Call }
+import ./report
+import ./services { Services }
+
+data Job { number: Size, call: Call }
+data Arrival { number: Size, reply: Reply }
+
+// The layout limits how much can be in these queues, so nobody ever waits for room.
+const unbounded: Size = 1 << 48
+
+shared port Jobs = Queue<Job> { handle }
+shared port Arrivals = Queue<Arrival> { handle }
+shared port Outbox = Queue<Text> { handle }
+
+fn jobs(take request: queue.Request<Job>) -> queue.Response<Job> { Jobs.handle(request) }
+
+fn arrivals(take request: queue.Request<Arrival>) -> queue.Response<Arrival> {
+  Arrivals.handle(request)
+}
+
+fn outbox(take request: queue.Request<Text>) -> queue.Response<Text> { Outbox.handle(request) }
+
+// Passes each slot's line to `write` as soon as it's settled, and then the trace.
+pub fn run<E>(take assembly: Assembly, write: fn(Str) fails E) {
+  with Jobs = Queue<Job>.new(unbounded),
+      Arrivals = Queue<Arrival>.new(unbounded),
+      Outbox = Queue<Text>.new(unbounded) {
+    _ = tasks.all(
+      () => {
+        while queue.pop(outbox) is :ok(text) { write(text) }
+      },
+      () => {
+        // The calls that are still open when the screen is finished are abandoned.
+        tasks.cancel_when(() => coordinate(assembly), make_calls)
+        queue.close(outbox)
+      },
+    )
+  }
+}
+
+fn coordinate(take assembly: Assembly) {
+  start = Clock.monotonic()
+  while step(edit assembly, Clock.monotonic() - start) is some(wake_at) {
+    // If the step ran past `wake_at`, the wait ends at once, so the others get their turn first.
+    _ = tasks.sleep(0s)
+    _ = tasks.limit_waits(start + wake_at - Clock.monotonic(), () => queue.wait_for_item(arrivals))
+    if tasks.is_canceled() { return }  // The output was lost, and `run` fails with the reason.
+
+    for arrival in queue.drain(arrivals) {
+      assembly.receive(arrival.number, arrival.reply, Clock.monotonic() - start)
+    }
+  }
+
+  enqueue(outbox, report.closing_trace(assembly).map(line => line.printed()).join(""))
+}
+
+// Advances the assembly, and hands its new slots and calls to the other tasks.
+fn step(edit assembly: Assembly, now: Duration) -> Duration? {
+  first_slot = assembly.screen.sent.size
+  first_call = assembly.calls.size
+  wake_at = assembly.advance(now)
+
+  screen = assembly.screen
+  for position in first_slot..screen.sent.size {
+    enqueue(
+      outbox,
+      report.slot_line(screen.layout.slots[position], screen.sent[position]).printed(),
+    )
+  }
+
+  for number in first_call..assembly.calls.size {
+    enqueue(jobs, Job { number, call: assembly.calls[number].call })
+  }
+
+  wake_at
+}
+
+fn make_calls() {
+  tasks.workers(
+    max_tasks: tasks.unlimited,
+    () => queue.pop(jobs),
+    job => {
+      reply: Reply = match Services.fetch(job.call.service, job.call.keys) {
+        :ok(answer) => answer
+        :timed_out | :malformed => :failed
+        :canceled => return
+      }
+
+      enqueue(arrivals, Arrival { number: job.number, reply })
+    },
+  )
+}
+
+fn enqueue<T: Owned>(to: fn(take queue.Request<T>) -> queue.Response<T>, take item: T) {
+  if not queue.try_put(to, item) { panic("a queue has room, and is closed after its last item") }
+}

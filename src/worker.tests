@@ -1,0 +1,63 @@
+import json
+import sim
+import ./report { Line, SlotLine }
+import ./samples { layout_of, plain_card, shop_card }
+
+const stand_ins = `
+  {"orders": {"latency_ms": 30, "records": {"ann": {"shop": "m1", "dish": "Soup"}}},
+   "ratings": {"latency_ms": 20, "records": {"m1": {"stars": "4"}}},
+   "shops": {"latency_ms": 40, "max_batch": 1, "slow_keys": {"slow": 60000},
+             "records": {"m1": {"id": "m1", "name": "Pho 9"}, "m2": {"id": "m2", "name": "Deli"}}}}
+  `
+
+// Runs the worker with a reader that takes this long over each write. Returns each slot's line, and
+// when the reader was handed it.
+fn assemble(slots: List<List<Text>>, write_time: Duration = 0ms) -> List<(SlotLine, Duration)> {
+  sim.set_max_delay(0ms)
+  provider = services.read_stand_ins(stand_ins)
+  assembly = Assembly(layout_of(slots), provider.batch_limits())
+  start = Clock.monotonic()
+  var written = List<(SlotLine, Duration)>()
+  with Services = provider {
+    run(assembly, text => {
+      if json.try_decode<Line>(text) is some(:slot(line)) {
+        written.push((line, Clock.monotonic() - start))
+      }
+
+      _ = tasks.sleep(write_time)
+    })
+  }
+
+  written
+}
+
+test "a slot is written as soon as it's settled, and calls overlap" {
+  written = assemble([[plain_card], [shop_card("m2")], [samples.reorder_card]])
+  expect written.map(((_, time)) => time) == [0ms, 40ms, 75ms]
+  expect written[2].0.fields == Map.of_pairs([("title", "Soup from Pho 9"), ("stars", "4")])
+}
+
+test "the deadline ends the wait for a slow service, and the fallback is ready by then" {
+  start = Clock.monotonic()
+  written = assemble([[shop_card("slow"), shop_card("m2")]])
+  expect written[0].0.card == "m2" and written[0].1 == 400ms
+  expect Clock.monotonic() - start == 400ms
+}
+
+test "a slow reader doesn't cost a card its time" {
+  written = assemble([[plain_card], [samples.reorder_card, plain_card]], write_time: 10s)
+  expect written[1].0.card == "reorder" and written[1].0.at_ms == 75
+}
+
+type Lost {}
+
+test "the work stops as soon as the output is lost" {
+  sim.set_max_delay(0ms)
+  start = Clock.monotonic()
+  with Services = services.read_stand_ins(stand_ins) {
+    assembly = Assembly(layout_of([[plain_card], [shop_card("slow")]]), Map())
+    expect run(assembly, _ => fail Lost {}) fails Lost {}
+  }
+
+  expect Clock.monotonic() == start
+}
