@@ -1,6 +1,7 @@
 // Assembles generated screens, and compares them with a plain model. The model fills one slot at a
 // time, follows each chain of lookups by hand, and calls none of the program's code.
 import json
+import random
 import sim
 import ./assembly { Assembly }
 import ./layout
@@ -179,7 +180,8 @@ fn World.check(self, output: Output) {
   }
 }
 
-test "at any speed, the screen is the best that the answers allow" (world: World) {
+// At any speed, the screen is the best that the answers allow.
+fn check_at_any_speed(world: World) {
   sim.set_max_delay(0ms)
   output = world.assemble()
   world.check(output)
@@ -191,8 +193,9 @@ test "at any speed, the screen is the best that the answers allow" (world: World
   }
 }
 
-// This doesn't go by the trace's calls, so it would notice a fallback that was never started.
-test "if each service is quick or useless, the screen is the best possible" (given: World) {
+// If each service is quick or useless, the screen is the best possible. This doesn't go by the
+// trace's calls, so it notices a fallback that was never started.
+fn check_best_possible(given: World) {
   sim.set_max_delay(0ms)
   var world = given, working = Set<(Text, Text)>()
   for source in Source.all {
@@ -216,6 +219,50 @@ test "if each service is quick or useless, the screen is the best possible" (giv
   }
 }
 
-test "the rules hold when calls are lost or late, and tasks run in any order" (world: World) {
+test "a generated screen matches the model" (world: World) {
+  check_at_any_speed(world)
+  check_best_possible(world)
+}
+
+// Generated worlds are mostly sparse, and seldom have two slots that want one merchant.
+fn crowded_world(seed: Int) -> World {
+  var rng = random.new(seed)
+  services = [any_service(edit rng), any_service(edit rng), any_service(edit rng)]
+  var slots = List<Candidates>()
+  for _ in 0..3 {
+    slots.push(List.filled_by(1 + rng.below(4), _ => any_candidate(edit rng)))
+  }
+
+  World { services, slots }
+}
+
+fn any_service(edit rng: random.Rng) -> Service {
+  healths: List<Health> = [:quick, :steady, :down, :stuck, :slow(u8(rng.below(256)))]
+  Service {
+    health: healths[rng.below(healths.size)],
+    max_batch: rng.below(3),
+    shift: rng.below(3),
+    absent: Key.of(rng.below(8)),
+    nameless: Key.of(rng.below(8)),
+  }
+}
+
+fn any_candidate(edit rng: random.Rng) -> Candidate {
+  Candidate {
+    key: rng.below(3),
+    chain: List.filled_by(rng.below(4), _ => Source.all[rng.below(3)]),
+    has_merchant: rng.below(5) > 0,
+    extra: Source.all.get(rng.below(6)),
+  }
+}
+
+test "a crowded screen matches the model" {
+  world = crowded_world(each(0..1000))
+  check_at_any_speed(world)
+  check_best_possible(world)
+}
+
+test "the rules hold when calls are lost or late, and tasks run in any order" (seed: u16) {
+  world = crowded_world(seed)
   world.check(simulate(() => world.assemble()))
 }
