@@ -22,7 +22,28 @@ pub data Progress {
 
 pub fn Content.may_gain_fields(self) -> Bool { @left_out.any(lack => not lack.gap.is_final()) }
 
+// The content has every field that the card requires, and a merchant if the card names one.
+pub spec fn is_complete(card: Card, content: Content) -> Bool {
+  (content.merchant is none) == (card.merchant is none)
+    and every field in card.required { content.fields.has(field.name) }
+}
+
+spec fn is_lost(value: Value) -> Bool { value is :missing(gap) and gap is not :awaiting(_) }
+
 pub fn assess(card: Card, answers: Answers) -> Progress {
+  // A card is ready exactly when all that it needs is known, and fails exactly when some of it
+  // never will be.
+  spec chain = lookups.follow(card.lookups, answers)
+  claim (result.state is :ready(_))
+    == ((if card.merchant is some(template) { lookups.fill(template, chain, answers) is :known(_) })
+      and every field in card.required { lookups.fill(field.value, chain, answers) is :known(_) })
+  claim (result.state is :failed(_))
+    == ((card.merchant is some(template) and is_lost(lookups.fill(template, chain, answers)))
+      or any field in card.required { is_lost(lookups.fill(field.value, chain, answers)) })
+  claim if result.state is :ready(content) {
+    is_complete(card, content) and content.merchant == result.merchant
+  }
+
   links = lookups.follow(card.lookups, answers)
   var merchant: Text? = none, fields = Map<Text, Text>(), lacks = List<Lack>()
   if card.merchant is some(template) {
@@ -52,6 +73,16 @@ fn fill_in(
   links: [Link],
   answers: Answers,
 ) -> List<Lack> {
+  claim result.is_empty()
+    == every field in wanted { lookups.fill(field.value, links, answers) is :known(_) }
+  claim (any lack in result { lack.gap.is_final() })
+    == any field in wanted { is_lost(lookups.fill(field.value, links, answers)) }
+  claim if result.is_empty() {
+    every field in wanted { fields.has(field.name) }
+  }
+
+  claim every name, _ in old fields { fields.has(name) }
+
   var lacks = List<Lack>()
   for field in wanted {
     match lookups.fill(field.value, links, answers) {
