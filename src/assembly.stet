@@ -28,6 +28,12 @@ pub fn Assembly.new(take layout: Layout, take limits: Map<Text, BatchLimit>) -> 
 // Adds the slots that are settled to `screen.sent`, and the calls that are due to `calls`. Returns
 // when to advance again if no reply comes first, or none once the screen is finished.
 pub fn Assembly.advance(edit self, now: Duration) -> Duration? {
+  // Nobody waits past the deadline.
+  claim (result is none) == @screen.is_finished()
+  claim if result is some(wake_at) {
+    now < @screen.layout.deadline and wake_at <= @screen.layout.deadline
+  }
+
   @screen.send_settled(@answers, now)
   if @screen.is_finished() { return none }
 

@@ -8,7 +8,7 @@ pub data Layout {
   optional_by: Duration,   // From then on, no card waits for an optional field.
   batch_window: Duration,  // How long a lookup may wait for others to join it.
   slots: List<Slot>,
-}
+} where optional_by <= deadline
 
 pub data Slot { name: Text, cards: List<Card> }
 
