@@ -44,6 +44,15 @@ pub fn assess(card: Card, answers: Answers) -> Progress {
     is_complete(card, content) and content.merchant == result.merchant
   }
 
+  // A card is never blamed for a failure that didn't happen, or kept waiting for an answer it has.
+  claim if result.state is :failed(lack) {
+    lack.gap.is_final() and lookups.is_real(lack.gap, answers)
+  }
+
+  claim if result.state is :waiting(lack) {
+    lack.gap is :awaiting(query) and not answers.has(query)
+  }
+
   links = lookups.follow(card.lookups, answers)
   var merchant: Text? = none, fields = Map<Text, Text>(), lacks = List<Lack>()
   if card.merchant is some(template) {
@@ -79,6 +88,10 @@ fn fill_in(
     == any field in wanted { is_lost(lookups.fill(field.value, links, answers)) }
   claim if result.is_empty() {
     every field in wanted { fields.has(field.name) }
+  }
+
+  claim if lookups.has_real_gaps(links, answers) {
+    every lack in result { lookups.is_real(lack.gap, answers) }
   }
 
   claim every name, _ in old fields { fields.has(name) }

@@ -23,6 +23,8 @@ pub fn Gap.is_final(self) -> Bool { self is not :awaiting(_) }
 
 // Returns a link for each lookup.
 pub fn follow(lookups: [Lookup], answers: Answers) -> List<Link> {
+  claim has_real_gaps(result, answers)
+
   var links = List<Link>()
   for lookup in lookups {
     links.push(match fill(lookup.key, links, answers) {
@@ -49,6 +51,8 @@ pub fn fill(template: Template, links: [Link], answers: Answers) -> Value {
   claim (result is :known(_)) == every part in template {
     if part is :reference(reference) { has_arrived(reference, links, answers) }
   }
+
+  claim if has_real_gaps(links, answers) and result is :missing(gap) { is_real(gap, answers) }
 
   var text = "", awaited: Gap? = none
   for part in template {
@@ -86,4 +90,21 @@ spec fn has_arrived(reference: Reference, links: [Link], answers: Answers) -> Bo
     and answers.get(query) is some(:found(record))
     and record.get(reference.field) is some(text)
     and not text.is_blank()
+}
+
+// The answers bear out what the gap says went wrong.
+pub spec fn is_real(gap: Gap, answers: Answers) -> Bool {
+  match gap {
+    :awaiting(query) => not answers.has(query)
+    :call_failed(query) => answers.get(query) is some(:call_failed)
+    :no_record(query) => answers.get(query) is some(:no_record)
+    :no_field(query, field) => answers.get(query) is some(:found(record))
+      and (if record.get(field) is some(text) { text.is_blank() })
+  }
+}
+
+pub spec fn has_real_gaps(links: [Link], answers: Answers) -> Bool {
+  every link in links {
+    if link is :blocked(gap) { is_real(gap, answers) }
+  }
 }
