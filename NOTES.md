@@ -14,3 +14,18 @@
 5. Nobody waits for a service past the deadline.
 6. No service is asked the same thing twice for one screen, or for more at once than it takes.
 7. The trace says, for every card, why it was chosen or dropped.
+
+## Other rules
+- A field that's blank in a record counts as missing.
+- A card that names a merchant isn't shown until that merchant is known.
+- When two slots want one merchant, the higher slot gets it, whichever was ready first.
+- A failed call isn't tried again. Its cards fall back.
+- A full batch is sent at once, and no batch waits for more than half of the time that's left.
+- Calls that are still open when the last slot is sent are abandoned.
+- An answer that has arrived by the time its slot is settled is used, even if a busy machine
+  settles the slot a little after the deadline.
+- A slow reader delays the output, but not the lookups or the choices. `at_ms` is when a slot was
+  settled.
+- `started_ms` is when a card first wanted a lookup. It's absent if the card never did.
+- Input is refused before any slot is sent if it has an unknown member or service, a repeated name,
+  a blank template, or an `optional_by_ms` or `start_by_ms` that's after the deadline.
