@@ -30,6 +30,14 @@ test "a card may set its own start, up to the deadline" {
   expect complaint(`"start_by_ms": 401, "required": {}`) == "start_by_ms is after the deadline"
 }
 
+test "a layout may set its own window, and its wait for optional fields up to the deadline" {
+  layout = read_text(`{"deadline_ms": 9, "optional_by_ms": 9, "batch_window_ms": 2, "slots": []}`)
+  expect layout.optional_by == 9ms and layout.batch_window == 2ms
+
+  too_late = `{"deadline_ms": 9, "optional_by_ms": 10, "slots": []}`
+  expect read_text(too_late) fails Invalid { message: "optional_by_ms is after the deadline" }
+}
+
 test "a key may refer only to earlier lookups" {
   expect complaint(`
     "required": {"t": "{y.name}"}, "lookups": [

@@ -2,15 +2,8 @@ import ./samples { layout_of, plain_card, shop_card }
 
 // The shops a and b are the same merchant, c has no name, d doesn't exist, and orders never
 // answers.
-fn finished_assembly() -> Assembly {
-  var assembly = Assembly(
-    layout_of([
-      [shop_card("a"), plain_card],
-      [shop_card("b"), shop_card("c"), shop_card("d")],
-      [samples.reorder_card, plain_card],
-    ]),
-    Map(),
-  )
+fn assemble(slots: List<List<Text>>) -> Assembly {
+  var assembly = Assembly(layout_of(slots), Map())
   m1: Map<Text, Text> = Map.of_pairs([("id", "m1"), ("name", "Pho \"9\"")])
   records: Map<Text, Map<Text, Text>> =
     Map.of_pairs([("a", m1), ("b", m1), ("c", Map.of_pairs([("id", "m2")]))])
@@ -28,6 +21,14 @@ fn finished_assembly() -> Assembly {
   assembly
 }
 
+fn finished_assembly() -> Assembly {
+  assemble([
+    [shop_card("a"), plain_card],
+    [shop_card("b"), shop_card("c"), shop_card("d")],
+    [samples.reorder_card, plain_card],
+  ])
+}
+
 test "a slot's line has its card, or only its name if it's empty" {
   screen = finished_assembly().screen
   expect slot_line(screen.layout.slots[0], screen.sent[0]).printed()
@@ -39,13 +40,15 @@ test "a slot's line has its card, or only its name if it's empty" {
     == `{"type":"slot","slot":"s1","at_ms":45,"fields":{}}` + "\n"
 }
 
-test "the trace explains every card" {
-  explanations = closing_trace(finished_assembly()).filter_map(line => {
+fn explanations(assembly: Assembly) -> List<Text> {
+  closing_trace(assembly).filter_map(line => {
     :card(card) = line else return none
     "{card.slot} {card.card} {card.verdict.name}: {card.why}"
   })
+}
 
-  expect explanations == [
+test "the trace explains every card" {
+  expect explanations(finished_assembly()) == [
     "s0 a chosen: first choice",
     "s0 plain outranked: a ranks higher, and was shown",
     "s1 b ruled_out: merchant m1 is already in s0",
@@ -53,6 +56,21 @@ test "the trace explains every card" {
     "s1 d failed: no merchant: shops/d doesn't exist",
     "s2 reorder out_of_time: no merchant: orders/ann didn't arrive in time",
     "s2 plain chosen: every higher card was dropped",
+  ]
+}
+
+test "a reason names the slot that has the merchant, or the card that won" {
+  assembly = assemble([
+    [plain_card],
+    [shop_card("a")],
+    [],
+    [shop_card("b"), plain_card, shop_card("c"), shop_card("d")],
+  ])
+  expect explanations(assembly)[2..] == [
+    "s3 b ruled_out: merchant m1 is already in s1",
+    "s3 plain chosen: every higher card was dropped",
+    "s3 c outranked: plain ranks higher, and was shown",
+    "s3 d outranked: plain ranks higher, and was shown",
   ]
 }
 

@@ -69,6 +69,23 @@ test "a card waits only so long for an optional field, and then still wins" {
   expect screen.names() == ["reorder"]
 }
 
+test "a card that has lost one optional field still waits for another" {
+  card = `
+    {"name": "pair", "required": {}, "optional": {"a": "{a.name}", "b": "{b.name}"},
+     "lookups": [{"name": "a", "service": "shops", "key": "a"},
+                 {"name": "b", "service": "shops", "key": "b"}]}
+    `
+  (lost, late) = each(("a", "b"), ("b", "a"))
+  var screen = Screen(layout_of([[card]]))
+  screen.send_settled(Map.of_pairs([(shop(lost), :no_record)]), 10ms)
+  expect screen.sent.is_empty()
+
+  var answers = shop_answers([(late, "m1")])
+  answers[shop(lost)] = :no_record
+  screen.send_settled(answers, 20ms)
+  expect screen.sent[0].shown is some(content) and content.fields.keys() == [late]
+}
+
 test "a slot with no card to show is sent empty" {
   var screen = Screen(layout_of([[], [shop_card("a")]]))
   screen.send_settled(Map(), 400ms)
