@@ -3,7 +3,7 @@
 import sim
 import ./worlds { Candidate, Output, Source, World, crowded_world, deadline_ms }
 
-data Pick { rank: Int, merchant: Text?, title: Text }
+data Pick { rank: Int, merchant: Text?, fields: Map<Text, Text> }
 
 // The model. `arrived` has each service and key that was answered in time.
 fn World.expected_picks(self, arrived: Set<(Text, Text)>) -> List<Pick?> {
@@ -24,23 +24,39 @@ fn World.expected_picks(self, arrived: Set<(Text, Text)>) -> List<Pick?> {
 }
 
 fn World.complete(self, card: Candidate, rank: Int, arrived: Set<(Text, Text)>) -> Pick? {
-  var key: Int = card.key, title: Text? = "plain", merchant: Int = card.key
+  var key: Int = card.key, last_name: Text? = "plain", merchant: Int = card.key
   for hop, source in card.chain {
     service = @services[Int(source)]
     if not arrived.has((source.name, "{key}")) or service.absent == key { return none }
-    title = if service.nameless == key { none } else { "name {key}" }
+    last_name = @name(source, key, arrived)
     key = service.next(key)
     if hop == 0 { merchant = key }
   }
 
-  Pick { rank, merchant: if card.has_merchant { "{merchant}" } else { none }, title: try title }
+  title = try last_name
+  var fields: Map<Text, Text> = Map.of_pairs([("title", title)])
+  for number, extra in card.extras {
+    if @name(extra.source, extra.key else merchant, arrived) is some(name) {
+      fields["extra{number}"] = if extra.quotes_title { "{name} for {title}" } else { name }
+    } else if extra.is_required {
+      return none
+    }
+  }
+
+  Pick { rank, merchant: if card.has_merchant { "{merchant}" } else { none }, fields }
+}
+
+fn World.name(self, source: Source, key: Int, arrived: Set<(Text, Text)>) -> Text? {
+  service = @services[Int(source)]
+  if service.absent == key or service.nameless == key { return none }
+  if arrived.has((source.name, "{key}")) { "name {source.name}{key}" } else { none }
 }
 
 fn Output.picks(self) -> List<Pick?> {
   @slots.map(line => Pick {
     rank: (try line.card).to_int() else panic("a card is named by its rank"),
     merchant: line.merchant,
-    title: line.fields.get("title") else panic("a card was shown without its title"),
+    fields: line.fields,
   })
 }
 
@@ -59,7 +75,18 @@ fn World.check(self, output: Output) {
   }
 
   picks = output.picks()
-  expect picks == @expected_picks(arrived)
+  for position, best in @expected_picks(arrived) {
+    expect picks[position]?.rank == best?.rank
+    (some(pick), some(expected)) = (picks[position], best) else continue
+    expect pick.merchant == expected.merchant
+
+    // An optional field may have arrived after its slot was sent.
+    expect pick.fields.all((name, text) => expected.fields.get(name) == text)
+    expect pick.fields.has("title")
+    for number, extra in @slots[position][pick.rank].extras {
+      if extra.is_required { expect pick.fields.has("extra{number}") }
+    }
+  }
 
   for position, pick in picks {
     lines = output.cards.filter(line => line.slot == "{position}")
@@ -80,36 +107,37 @@ fn check_at_any_speed(world: World) {
   world.check(output)
   expect output.slots.all(line => line.at_ms <= deadline_ms)
 
-  // A card that ran out of time had at least half of it.
-  for line in output.cards {
-    if line.verdict is :out_of_time { expect line.started_ms is some(ms) and ms <= deadline_ms / 2 }
+  // A card that ran out of time had been started by its own time.
+  for position, cards in world.slots {
+    lines = output.cards.filter(line => line.slot == "{position}")
+    for rank in 0..cards.size {
+      if lines[rank].verdict is :out_of_time {
+        expect (lines[rank].started_ms else deadline_ms) <= world.start_by_ms(position, rank)
+      }
+    }
   }
 }
 
-// If each service is quick or useless, the screen is the best possible. This doesn't go by the
-// trace's calls, so it notices a fallback that was never started.
+// If each service is quick or useless, and the layout leaves its cards enough time, the screen is
+// the best possible. This doesn't go by the trace's calls, so it notices a fallback that was never
+// started.
 fn check_best_possible(given: World) {
   sim.set_max_delay(0ms)
-  var world = given, working = Set<(Text, Text)>()
+  var world = World { ..given, optional_by_ms: none, batch_window_ms: none }
+  for edit cards in world.slots {
+    for edit card in cards { card.start_by_ms = card.start_by_ms.map(ms => ms / 2) }
+  }
+
+  var working = Set<(Text, Text)>()
   for source in Source.all {
     edit service = world.services[Int(source)]
+    service.slow_key = none
     if service.health is :slow(_) { service.health = :steady }
     if service.health is :down | :stuck { continue }
     for key in 0..3 { working.add((source.name, "{key}")) }
   }
 
-  output = world.assemble()
-  expect output.picks() == world.expected_picks(working)
-
-  for position, pick in output.picks() {
-    card = world.slots[position][pick?.rank else continue]
-    source = card.extra else continue
-    service = world.services[Int(source)]
-    has_extra = working.has((source.name, "{card.key}"))
-      and service.absent != card.key
-      and service.nameless != card.key
-    expect output.slots[position].fields.has("extra") == has_extra
-  }
+  expect world.assemble().picks() == world.expected_picks(working)
 }
 
 test "a generated screen matches the model" (world: World) {

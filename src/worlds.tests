@@ -13,22 +13,54 @@ pub const deadline_ms = 400
 pub type Key = Int where 0 <= it < 3
 pub type Source = a | b | c
 pub type Health = quick | steady | down | stuck | slow(u8)
+pub type Time = Int where 0 <= it <= deadline_ms
 
 // A service has a record for every key but `absent`. Its field "next" is the key plus `shift`.
-pub data Service { health: Health, max_batch: Key, shift: Key, absent: Key?, nameless: Key? }
+pub data Service {
+  health: Health,
+  max_batch: Key,
+  shift: Key,
+  absent: Key?,
+  nameless: Key?,
+  slow_key: (Key, Time)?,
+}
 
 // Each lookup's key is the "next" of the one before, and the last record gives the title. The
-// merchant is the first record's "next", and the optional field has a lookup of its own.
-pub data Candidate { key: Key, chain: Chain, has_merchant: Bool, extra: Source? }
+// merchant is the first record's "next", and each further field has a lookup of its own.
+pub data Candidate {
+  key: Key,
+  chain: Chain,
+  has_merchant: Bool,
+  extras: Extras,
+  start_by_ms: Time?,
+}
+
+// With no key of its own, it's looked up by the card's merchant. If it quotes the title, its text
+// needs two records.
+pub data Extra { source: Source, key: Key?, is_required: Bool, quotes_title: Bool }
+
 pub type Chain = List<Source> where it.size <= 3
+pub type Extras = List<Extra> where it.size <= 4
 pub type Candidates = List<Candidate> where it.size <= 4
 pub type Slots = List<Candidates> where it.size <= 5
 
-pub data World { services: [Service; 3], slots: Slots }
+pub data World {
+  services: [Service; 3],
+  slots: Slots,
+  optional_by_ms: Time?,
+  batch_window_ms: Time?,
+}
+
+// The default is README.md's. It's rounded up, as timers count whole milliseconds.
+pub fn World.start_by_ms(self, position: Int, rank: Int) -> Int {
+  cards = @slots[position]
+  if cards[rank].start_by_ms is some(ms) { return ms }
+  if rank == 0 { 0 } else { (deadline_ms / 2 * rank).ceil_div(cards.size - 1) }
+}
 
 pub fn Service.next(self, key: Int) -> Int { (key + @shift) % 3 }
 
-fn Service.json(self) -> Text {
+fn Service.json(self, source: Source) -> Text {
   latency_ms = match @health {
     :quick => 0
     :steady | :down => 20
@@ -40,12 +72,15 @@ fn Service.json(self) -> Text {
   for key in 0..3 {
     if @absent == key { continue }
     edit record = records.get_or_insert("{key}", Map.of_pairs([("next", "{@next(key)}")]))
-    if @nameless != key { record["name"] = "name {key}" }
+    if @nameless != key { record["name"] = "name {source.name}{key}" }
   }
+
+  var slow_keys = Map<Text, Int>()
+  if @slow_key is some((key, more_ms)) { slow_keys["{key}"] = latency_ms + more_ms }
 
   """
     \{"latency_ms": {latency_ms}, "down": {@health is :down}, "max_batch": {@max_batch + 1},
-     "records": {json.encode(records)}}
+     "slow_keys": {json.encode(slow_keys)}, "records": {json.encode(records)}}
     """
 }
 
@@ -54,7 +89,7 @@ fn lookup_json(name: Str, source: Source, key: Str) -> Text {
 }
 
 fn Candidate.json(self, rank: Int) -> Text {
-  var lookups = List<Text>(), key = "{@key}", title = "plain", merchant = "{@key}", optional = ""
+  var lookups = List<Text>(), key = "{@key}", title = "plain", merchant = "{@key}"
   for hop, source in @chain {
     lookups.push(lookup_json("l{hop}", source, key))
     key = "\{l{hop}.next}"
@@ -62,14 +97,19 @@ fn Candidate.json(self, rank: Int) -> Text {
     if hop == 0 { merchant = key }
   }
 
-  if @extra is some(source) {
-    lookups.push(lookup_json("extra", source, "{@key}"))
-    optional = `"extra": "{extra.name}"`
+  var required = Map<Text, Text>(), optional = Map<Text, Text>()
+  required["title"] = title
+  for number, extra in @extras {
+    name = "extra{number}"
+    lookups.push(lookup_json(name, extra.source, extra.key.map(own => "{own}") else merchant))
+    edit fields = if extra.is_required { required } else { optional }
+    fields[name] = if extra.quotes_title { "\{{name}.name} for {title}" } else { "\{{name}.name}" }
   }
 
   """
-    \{"name": "{rank}", "lookups": [{lookups.join(",")}], "required": \{"title": "{title}"},
-     "optional": \{{optional}}, "merchant": {if @has_merchant { json.quote(merchant) } else { "null" }}}
+    \{"name": "{rank}", "lookups": [{lookups.join(",")}], "required": {json.encode(required)},
+     "optional": {json.encode(optional)}, "start_by_ms": {json.encode(@start_by_ms)},
+     "merchant": {if @has_merchant { json.quote(merchant) } else { "null" }}}
     """
 }
 
@@ -80,7 +120,10 @@ fn World.layout_json(self) -> Text {
     slots.push("\{\"name\": \"{position}\", \"cards\": [{members.join(",")}]}")
   }
 
-  "\{\"deadline_ms\": {deadline_ms}, \"slots\": [{slots.join(",")}]}"
+  var times = "\"deadline_ms\": {deadline_ms}"
+  if @optional_by_ms is some(ms) { times.add(", \"optional_by_ms\": {ms}") }
+  if @batch_window_ms is some(ms) { times.add(", \"batch_window_ms\": {ms}") }
+  "\{{times}, \"slots\": [{slots.join(",")}]}"
 }
 
 pub data Output {
@@ -90,7 +133,7 @@ pub data Output {
 }
 
 pub fn World.assemble(self) -> Output {
-  members = Source.all.map(source => "\"{source.name}\": {@services[Int(source)].json()}")
+  members = Source.all.map(source => "\"{source.name}\": {@services[Int(source)].json(source)}")
   stand_ins = services.read_stand_ins("\{{members.join(",")}}")
   assembly = Assembly(layout.read(@layout_json(), stand_ins.names()), stand_ins.batch_limits())
   var printed = ""
@@ -121,8 +164,16 @@ pub fn crowded_world(seed: Int) -> World {
     slots.push(List.filled_by(1 + rng.below(4), _ => any_candidate(edit rng)))
   }
 
-  World { services, slots }
+  World {
+    services,
+    slots,
+    optional_by_ms: any_time(edit rng),
+    batch_window_ms: any_time(edit rng).map(ms => ms / 5),
+  }
 }
+
+// It's often none. Otherwise it's a round number, so that things happen at the same moment.
+fn any_time(edit rng: random.Rng) -> Time? { Time.of(25 * rng.below(40)) }
 
 fn any_service(edit rng: random.Rng) -> Service {
   healths: List<Health> = [:quick, :steady, :down, :stuck, :slow(u8(rng.below(256)))]
@@ -132,6 +183,7 @@ fn any_service(edit rng: random.Rng) -> Service {
     shift: rng.below(3),
     absent: Key.of(rng.below(8)),
     nameless: Key.of(rng.below(8)),
+    slow_key: if any_time(edit rng) is some(ms) { (rng.below(3), ms) } else { none },
   }
 }
 
@@ -140,6 +192,16 @@ fn any_candidate(edit rng: random.Rng) -> Candidate {
     key: rng.below(3),
     chain: List.filled_by(rng.below(4), _ => Source.all[rng.below(3)]),
     has_merchant: rng.below(5) > 0,
-    extra: Source.all.get(rng.below(6)),
+    extras: List.filled_by(rng.below(5), _ => any_extra(edit rng)),
+    start_by_ms: any_time(edit rng),
+  }
+}
+
+fn any_extra(edit rng: random.Rng) -> Extra {
+  Extra {
+    source: Source.all[rng.below(3)],
+    key: Key.of(rng.below(4)),
+    is_required: rng.below(5) == 0,
+    quotes_title: rng.below(3) == 0,
   }
 }
