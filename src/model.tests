@@ -1,103 +1,200 @@
 // Assembles generated screens, and compares them with a plain model. The model fills one slot at a
 // time, follows each chain of lookups by hand, and calls none of the program's code.
 import sim
+import ./report { CallLine, CallOutcome, Verdict }
 import ./worlds { Candidate, Output, Source, World, crowded_world, deadline_ms }
 
-data Pick { rank: Int, merchant: Text?, fields: Map<Text, Text> }
+// How each query has ended, by a name such as "a/1". One that isn't here has had no reply.
+type Replies = Map<Text, CallOutcome>
 
-// The model. `arrived` has each service and key that was answered in time.
-fn World.expected_picks(self, arrived: Set<(Text, Text)>) -> List<Pick?> {
-  var picks = List<Pick?>()
-  for cards in @slots {
-    var best: Pick? = none
-    for rank, card in cards {
-      pick = @complete(card, rank, arrived) else continue
-      if card.has_merchant and picks.any(above => above?.merchant == pick.merchant) { continue }
-      best = pick
-      break
+// A value, or else the query that it's waiting for, or why it will never come.
+type Fact = known(Text) | awaited(Text) | lost(Text)
+
+fn World.look_up(self, source: Source, key: Fact, field: Str, replies: Replies) -> Fact {
+  :known(text) = key else return key
+  number = text.to_int() else panic("every key is a number")
+  service = @services[Int(source)]
+  query = "{source.name}/{text}"
+  outcome = replies.get(query) else return :awaited(query)
+  if outcome is :failed { return :lost("the call for {query} failed") }
+  if service.absent == number { return :lost("{query} doesn't exist") }
+  if field == "next" { return :known("{service.next(number)}") }
+  if service.nameless == number { return :lost("{query} has no name") }
+  :known("name {source.name}{number}")
+}
+
+// A card's values, by name. Its merchant is among those that it requires.
+data Facts { required: Map<Text, Fact> = Map(), optional: Map<Text, Fact> = Map() }
+
+fn World.facts(self, card: Candidate, replies: Replies) -> Facts {
+  var key = Fact.known("{card.key}"), title = Fact.known("plain"), merchant = key
+  for hop, source in card.chain {
+    title = @look_up(source, key, "name", replies)
+    key = @look_up(source, key, "next", replies)
+    if hop == 0 { merchant = key }
+  }
+
+  var facts = Facts {}
+  if card.has_merchant { facts.required["merchant"] = merchant }
+  facts.required["title"] = title
+  for number, extra in card.extras {
+    extra_key = extra.key.map(own => Fact.known("{own}")) else merchant
+    name = @look_up(extra.source, extra_key, "name", replies)
+    edit values = if extra.is_required { facts.required } else { facts.optional }
+    values["extra{number}"] = if extra.quotes_title { with_title(name, title) } else { name }
+  }
+
+  facts
+}
+
+fn with_title(name: Fact, title: Fact) -> Fact {
+  match (name, title) {
+    (:known(first), :known(second)) => :known("{first} for {second}")
+    (:known(_), _) | (:awaited(_), :lost(_)) => title
+    else => name
+  }
+}
+
+fn excuse(name: Str, fact: Fact) -> Text? {
+  match fact {
+    :known(_) => none
+    :awaited(query) => "no {name}: {query} didn't arrive in time"
+    :lost(why) => "no {name}: {why}"
+  }
+}
+
+// What a slot shows, and what the trace says of each of its cards.
+data Pick {
+  card: Text? = none,
+  merchant: Text? = none,
+  fields: Map<Text, Text> = Map(),
+  verdicts: List<(Verdict, Text)> = [],
+}
+
+// Why a card can't be shown below these slots, however much time is left.
+fn Facts.objection(self, above: [Pick]) -> (Verdict, Text)? {
+  for name, fact in @required {
+    if fact is :lost(_) { return (:failed, try excuse(name, fact)) }
+  }
+
+  some(:known(merchant)) = @required.get("merchant") else return none
+  owner = try above.find_where(pick => pick.merchant == merchant)
+  (:ruled_out, "merchant {merchant} is already in {owner}")
+}
+
+// The model. It settles the slot below `above`, or returns none if that has to wait.
+fn World.settle(self, above: [Pick], replies: Replies, now_ms: Int) -> Pick? {
+  var pick = Pick {}
+  for rank, card in @slots[above.size] {
+    facts = @facts(card, replies)
+    if pick.card is some(winner) {
+      pick.verdicts.push((:outranked, "{winner} ranks higher, and was shown"))
+    } else if facts.objection(above) is some(objection) {
+      pick.verdicts.push(objection)
+    } else if facts.required.filter_map((name, fact) => excuse(name, fact)) is [why, ..] {
+      if now_ms < deadline_ms { return none }
+      pick.verdicts.push((:out_of_time, why))
+    } else {
+      is_patient = now_ms < (@optional_by_ms else deadline_ms * 3 / 4)
+      if is_patient and facts.optional.any((_, fact) => fact is :awaited(_)) { return none }
+      pick.show(rank, facts)
     }
+  }
 
-    picks.push(best)
+  pick
+}
+
+fn Pick.show(edit self, rank: Int, facts: Facts) {
+  for values in [facts.required, facts.optional] {
+    for name, fact in values {
+      :known(text) = fact else continue
+      if name == "merchant" { @merchant = text } else { @fields[name] = text }
+    }
+  }
+
+  var reasons: List<Text> = [
+    if rank == 0 { "first choice" } else { "every higher card was dropped" },
+  ]
+  reasons.append(facts.optional.filter_map((name, fact) => excuse(name, fact)))
+  @verdicts.push((:chosen, reasons.join("; ")))
+  @card = "{rank}"
+}
+
+// The best screen that these replies allow.
+fn World.best_picks(self, replies: Replies) -> List<Pick> {
+  var picks = List<Pick>()
+  for _ in @slots {
+    picks.push(@settle(picks, replies, deadline_ms) else panic("nothing waits at the deadline"))
   }
 
   picks
 }
 
-fn World.complete(self, card: Candidate, rank: Int, arrived: Set<(Text, Text)>) -> Pick? {
-  var key: Int = card.key, last_name: Text? = "plain", merchant: Int = card.key
-  for hop, source in card.chain {
-    service = @services[Int(source)]
-    if not arrived.has((source.name, "{key}")) or service.absent == key { return none }
-    last_name = @name(source, key, arrived)
-    key = service.next(key)
-    if hop == 0 { merchant = key }
-  }
-
-  title = try last_name
-  var fields: Map<Text, Text> = Map.of_pairs([("title", title)])
-  for number, extra in card.extras {
-    if @name(extra.source, extra.key else merchant, arrived) is some(name) {
-      fields["extra{number}"] = if extra.quotes_title { "{name} for {title}" } else { name }
-    } else if extra.is_required {
-      return none
-    }
-  }
-
-  Pick { rank, merchant: if card.has_merchant { "{merchant}" } else { none }, fields }
-}
-
-fn World.name(self, source: Source, key: Int, arrived: Set<(Text, Text)>) -> Text? {
-  service = @services[Int(source)]
-  if service.absent == key or service.nameless == key { return none }
-  if arrived.has((source.name, "{key}")) { "name {source.name}{key}" } else { none }
-}
-
-fn Output.picks(self) -> List<Pick?> {
-  @slots.map(line => Pick {
-    rank: (try line.card).to_int() else panic("a card is named by its rank"),
-    merchant: line.merchant,
-    fields: line.fields,
+fn picks_in(output: Output) -> List<Pick> {
+  output.slots.map(slot => Pick {
+    card: slot.card,
+    merchant: slot.merchant,
+    fields: slot.fields,
+    verdicts: output.cards
+      .filter(line => line.slot == slot.slot)
+      .map(line => (line.verdict, line.why)),
   })
+}
+
+fn add_reply(edit replies: Replies, call: CallLine) {
+  for key in call.keys { replies["{call.service}/{key}"] = call.outcome }
+}
+
+fn replies_by(output: Output, now_ms: Int) -> Replies {
+  var replies = Replies()
+  for call in output.calls {
+    if call.ended_ms is some(ms) and ms <= now_ms { add_reply(edit replies, call) }
+  }
+
+  replies
+}
+
+// The trace doesn't say which of a millisecond's replies came before a slot was settled in it, so
+// this lists what may have been known.
+fn possible_replies(output: Output, now_ms: Int) -> List<Replies> {
+  var possible: List<Replies> = [replies_by(output, now_ms - 1)]
+  for call in output.calls.filter(call => call.ended_ms == now_ms) {
+    var with_call = copy possible
+    for edit replies in with_call { add_reply(edit replies, call) }
+    possible.append(with_call)
+  }
+
+  possible
 }
 
 // The rules that hold however slow or unreliable the services are.
 fn World.check(self, output: Output) {
   expect output.slots.map(line => line.slot) == List.filled_by(@slots.size, slot => "{slot}")
 
-  var asked = Set<(Text, Text)>(), arrived = Set<(Text, Text)>()
+  var every_card = List<(Text, Text)>()
+  for position, cards in @slots {
+    for rank in 0..cards.size { every_card.push(("{position}", "{rank}")) }
+  }
+
+  expect output.cards.map(line => (line.slot, line.card)) == every_card
+
+  var asked = Set<(Text, Text)>()
   for call in output.calls {
     source = Source.from_name(call.service) else panic("there's no such service")
     expect 1 <= call.keys.size <= @services[Int(source)].max_batch + 1
-    for key in call.keys {
-      expect asked.add((call.service, key))
-      if call.outcome is :answered { arrived.add((call.service, key)) }
-    }
+    for key in call.keys { expect asked.add((call.service, key)) }
   }
 
-  picks = output.picks()
-  for position, best in @expected_picks(arrived) {
-    expect picks[position]?.rank == best?.rank
-    (some(pick), some(expected)) = (picks[position], best) else continue
-    expect pick.merchant == expected.merchant
-
-    // An optional field may have arrived after its slot was sent.
-    expect pick.fields.all((name, text) => expected.fields.get(name) == text)
-    expect pick.fields.has("title")
-    for number, extra in @slots[position][pick.rank].extras {
-      if extra.is_required { expect pick.fields.has("extra{number}") }
-    }
+  picks = picks_in(output)
+  for position, line in output.slots {
+    allowed = possible_replies(output, line.at_ms)
+      .filter_map(replies => @settle(picks[..position], replies, line.at_ms))
+    expect allowed.has(picks[position])
   }
 
-  for position, pick in picks {
-    lines = output.cards.filter(line => line.slot == "{position}")
-    expect lines.map(line => line.card) == List.filled_by(@slots[position].size, rank => "{rank}")
-    winner = pick?.rank else lines.size
-    for rank, line in lines {
-      expect (line.verdict is :chosen) == (rank == winner)
-      expect (line.verdict is :outranked) == (rank > winner)
-      if line.verdict is :out_of_time { expect output.slots[position].at_ms >= deadline_ms }
-    }
-  }
+  // No later reply would have changed a winner.
+  best = @best_picks(replies_by(output, Int.max_value()))
+  expect picks.map(pick => pick.card) == best.map(pick => pick.card)
 }
 
 // At any speed, the screen is the best that the answers allow.
@@ -106,6 +203,18 @@ fn check_at_any_speed(world: World) {
   output = world.assemble()
   world.check(output)
   expect output.slots.all(line => line.at_ms <= deadline_ms)
+
+  // No slot is held back once it could be sent.
+  picks = picks_in(output)
+  var free_ms = 0
+  for position, line in output.slots {
+    if line.at_ms > free_ms {
+      earlier = line.at_ms - 1
+      expect world.settle(picks[..position], replies_by(output, earlier), earlier) is none
+    }
+
+    free_ms = line.at_ms
+  }
 
   // A card that ran out of time had been started by its own time.
   for position, cards in world.slots {
@@ -128,17 +237,19 @@ fn check_best_possible(given: World) {
     for edit card in cards { card.start_by_ms = card.start_by_ms.map(ms => ms / 2) }
   }
 
-  var working = Set<(Text, Text)>()
+  var working = Replies()
   for source in Source.all {
     edit service = world.services[Int(source)]
     service.slow_key = none
     if service.health is :slow(_) { service.health = :steady }
     if service.health is :down | :stuck { continue }
-    for key in 0..3 { working.add((source.name, "{key}")) }
+    for key in 0..3 { working["{source.name}/{key}"] = :answered }
   }
 
-  expect world.assemble().picks() == world.expected_picks(working)
+  expect without_trace(picks_in(world.assemble())) == without_trace(world.best_picks(working))
 }
+
+fn without_trace(picks: [Pick]) -> List<Pick> { picks.map(pick => Pick { ..pick, verdicts: [] }) }
 
 test "a generated screen matches the model" (world: World) {
   check_at_any_speed(world)
