@@ -1,7 +1,8 @@
 // Assembles generated screens, and compares them with a plain model. The model fills one slot at a
 // time, follows each chain of lookups by hand, and calls none of the program's code.
 import sim
-import ./report { CallLine, CallOutcome, Verdict }
+import ./batches { Call }
+import ./report { CallLine, CallOutcome, CardLine, DoneLine, Verdict }
 import ./worlds { Candidate, Output, Source, World, crowded_world, deadline_ms }
 
 // How each query has ended, by a name such as "a/1". One that isn't here has had no reply.
@@ -24,7 +25,11 @@ fn World.look_up(self, source: Source, key: Fact, field: Str, replies: Replies) 
 }
 
 // A card's values, by name. Its merchant is among those that it requires.
-data Facts { required: Map<Text, Fact> = Map(), optional: Map<Text, Fact> = Map() }
+data Facts {
+  required: Map<Text, Fact> = Map(),
+  optional: Map<Text, Fact> = Map(),
+  awaited: Set<Text> = Set(),
+}
 
 fn World.facts(self, card: Candidate, replies: Replies) -> Facts {
   var key = Fact.known("{card.key}"), title = Fact.known("plain"), merchant = key
@@ -37,9 +42,11 @@ fn World.facts(self, card: Candidate, replies: Replies) -> Facts {
   var facts = Facts {}
   if card.has_merchant { facts.required["merchant"] = merchant }
   facts.required["title"] = title
+  if title is :awaited(query) { facts.awaited.add(query) }
   for number, extra in card.extras {
     extra_key = extra.key.map(own => Fact.known("{own}")) else merchant
     name = @look_up(extra.source, extra_key, "name", replies)
+    if name is :awaited(query) { facts.awaited.add(query) }
     edit values = if extra.is_required { facts.required } else { facts.optional }
     values["extra{number}"] = if extra.quotes_title { with_title(name, title) } else { name }
   }
@@ -185,6 +192,26 @@ fn World.check(self, output: Output) {
     for key in call.keys { expect asked.add((call.service, key)) }
   }
 
+  // The services got the trace's calls, each once. One that's abandoned may not have got that far.
+  var unexplained = copy output.fetched
+  for line in output.calls {
+    if unexplained.find(Call { service: line.service, keys: line.keys }) is some(index) {
+      unexplained.remove(index)
+    } else {
+      expect line.outcome is :abandoned
+    }
+  }
+
+  expect unexplained.is_empty()
+  expect output.totals == [
+    DoneLine {
+      slots: @slots.size,
+      empty_slots: output.slots.count(line => line.card is none),
+      calls: output.calls.size,
+      keys: asked.size,
+    },
+  ]
+
   picks = picks_in(output)
   for position, line in output.slots {
     allowed = possible_replies(output, line.at_ms)
@@ -216,15 +243,69 @@ fn check_at_any_speed(world: World) {
     free_ms = line.at_ms
   }
 
-  // A card that ran out of time had been started by its own time.
+  for call in output.calls { world.check_call(output, call) }
   for position, cards in world.slots {
-    lines = output.cards.filter(line => line.slot == "{position}")
-    for rank in 0..cards.size {
-      if lines[rank].verdict is :out_of_time {
-        expect (lines[rank].started_ms else deadline_ms) <= world.start_by_ms(position, rank)
+    for rank in 0..cards.size { world.check_start(output, position, rank) }
+  }
+}
+
+fn finished_ms(output: Output) -> Int { output.slots.last()?.at_ms else 0 }
+
+fn card_line(output: Output, position: Int, rank: Int) -> CardLine {
+  output.cards.filter(line => line.slot == "{position}")[rank]
+}
+
+// A call ends as its service says, and asks only for what a card that has started is waiting for.
+fn World.check_call(self, output: Output, call: CallLine) {
+  source = Source.from_name(call.service) else panic("there's no such service")
+  service = @services[Int(source)]
+  due_ms = call.sent_ms + service.latency_ms(call.keys)
+  if call.outcome is :abandoned {
+    expect due_ms >= finished_ms(output)
+  } else {
+    expect call.ended_ms == due_ms and (call.outcome is :failed) == (service.health is :down)
+  }
+
+  var wanted = Set<Text>()
+  var replies = replies_by(output, call.sent_ms)
+  for key in call.keys { _ = replies.swap_remove("{call.service}/{key}") }
+  for position, cards in @slots {
+    for rank, card in cards {
+      if card_line(output, position, rank).started_ms is some(ms) and ms <= call.sent_ms {
+        wanted.add_all(@facts(card, replies).awaited)
       }
     }
   }
+
+  expect call.keys.all(key => wanted.has("{call.service}/{key}"))
+}
+
+// A fallback doesn't start early for nothing, and a card that was waited for had a fair chance.
+fn World.check_start(self, output: Output, position: Int, rank: Int) {
+  line = card_line(output, position, rank)
+  start_by_ms = @start_by_ms(position, rank)
+  if rank > 0 and line.started_ms is some(ms) and ms < start_by_ms {
+    sent = output.slots.count(slot => slot.at_ms <= ms)
+    higher = @facts(@slots[position][rank - 1], replies_by(output, ms))
+    expect higher.objection(picks_in(output)[..min(sent, position)]) is not none
+  }
+
+  if line.verdict is not :out_of_time | :chosen { return }
+
+  // Once it's due to start, each of its lookups is sent within a window of its key being known.
+  first_ms = if rank == 0 { 0 } else { min(start_by_ms, line.started_ms else start_by_ms) }
+  moments = output.calls.filter_map(call => call.ended_ms).filter(ms => ms > first_ms) + [first_ms]
+  for known_ms in moments {
+    due_ms = known_ms + min(@batch_window_ms else 5, (deadline_ms - known_ms).ceil_div(2))
+    if due_ms >= output.slots[position].at_ms { continue }
+    for query in @facts(@slots[position][rank], replies_by(output, known_ms)).awaited {
+      expect output.calls.any(call => {
+        call.sent_ms <= due_ms and call.keys.any(key => "{call.service}/{key}" == query)
+      })
+    }
+  }
+
+  if line.verdict is :out_of_time { expect (line.started_ms else deadline_ms) <= start_by_ms }
 }
 
 // If each service is quick or useless, and the layout leaves its cards enough time, the screen is

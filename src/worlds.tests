@@ -2,8 +2,9 @@
 import json
 import random
 import ./assembly { Assembly }
+import ./batches { Call }
 import ./layout
-import ./report { CallLine, CardLine, Line, SlotLine }
+import ./report { CallLine, CardLine, DoneLine, Line, SlotLine }
 import ./services { Services }
 import ./worker
 
@@ -60,14 +61,22 @@ pub fn World.start_by_ms(self, position: Int, rank: Int) -> Int {
 
 pub fn Service.next(self, key: Int) -> Int { (key + @shift) % 3 }
 
-fn Service.json(self, source: Source) -> Text {
-  latency_ms = match @health {
+pub fn Service.latency_ms(self, keys: [Text]) -> Int {
+  usual_ms = match @health {
     :quick => 0
     :steady | :down => 20
     :stuck => 60_000
     :slow(ms) => Int(ms) * 2
   }
 
+  if @slow_key is some((key, more_ms)) and keys.has("{key}") {
+    usual_ms + more_ms
+  } else {
+    usual_ms
+  }
+}
+
+fn Service.json(self, source: Source) -> Text {
   var records = Map<Text, Map<Text, Text>>()
   for key in 0..3 {
     if @absent == key { continue }
@@ -76,10 +85,10 @@ fn Service.json(self, source: Source) -> Text {
   }
 
   var slow_keys = Map<Text, Int>()
-  if @slow_key is some((key, more_ms)) { slow_keys["{key}"] = latency_ms + more_ms }
+  if @slow_key is some((key, _)) { slow_keys["{key}"] = @latency_ms(["{key}"]) }
 
   """
-    \{"latency_ms": {latency_ms}, "down": {@health is :down}, "max_batch": {@max_batch + 1},
+    \{"latency_ms": {@latency_ms([])}, "down": {@health is :down}, "max_batch": {@max_batch + 1},
      "slow_keys": {json.encode(slow_keys)}, "records": {json.encode(records)}}
     """
 }
@@ -130,6 +139,8 @@ pub data Output {
   slots: List<SlotLine> = [],
   cards: List<CardLine> = [],
   calls: List<CallLine> = [],
+  totals: List<DoneLine> = [],
+  fetched: List<Call>,  // What the services were really asked, whatever the trace says.
 }
 
 pub fn World.assemble(self) -> Output {
@@ -137,9 +148,16 @@ pub fn World.assemble(self) -> Output {
   stand_ins = services.read_stand_ins("\{{members.join(",")}}")
   assembly = Assembly(layout.read(@layout_json(), stand_ins.names()), stand_ins.batch_limits())
   var printed = ""
-  with Services = stand_ins { worker.run(assembly, text => printed.add(text)) }
+  fetched = with Services = stand_ins {
+    earlier = Services.fetch.calls.size
+    worker.run(assembly, text => printed.add(text))
+    Services.fetch.calls[earlier..].map(call => Call {
+      service: call.args.service,
+      keys: call.args.keys,
+    })
+  }
 
-  var output = Output {}
+  var output = Output { fetched }
   for text in printed.lines() {
     match json.decode<Line>(text) {
       :slot(line) => {
@@ -148,7 +166,7 @@ pub fn World.assemble(self) -> Output {
       }
       :card(line) => output.cards.push(line)
       :call(line) => output.calls.push(line)
-      :done(_) => {}
+      :done(line) => output.totals.push(line)
     }
   }
 
