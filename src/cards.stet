@@ -31,6 +31,8 @@ pub spec fn is_complete(card: Card, content: Content) -> Bool {
 spec fn is_lost(value: Value) -> Bool { value is :missing(gap) and gap is not :awaiting(_) }
 
 pub fn assess(card: Card, answers: Answers) -> Progress {
+  claim never panics
+
   // A card is ready exactly when all that it needs is known, and fails exactly when some of it
   // never will be.
   spec chain = lookups.follow(card.lookups, answers)
@@ -82,6 +84,7 @@ fn fill_in(
   links: [Link],
   answers: Answers,
 ) -> List<Lack> {
+  proved require layout.all_refer_within(wanted, links.size)
   claim result.is_empty()
     == every field in wanted { lookups.fill(field.value, links, answers) is :known(_) }
   claim (any lack in result { lack.gap.is_final() })

@@ -1,7 +1,7 @@
 // A layout is what a screen could show: its slots from the top down, each with its candidate cards
 // from best to worst. Every time in it counts from the start of the assembly.
 import json { Json }
-import ./templates { Template }
+import ./templates { Template, refers_within }
 
 pub data Layout {
   deadline: Duration,
@@ -12,19 +12,31 @@ pub data Layout {
 
 pub data Slot { name: Text, cards: List<Card> }
 
-pub data Card {
-  name: Text,
-  start_by: Duration,  // When its lookups start, even if a higher card is still waiting.
-  lookups: List<Lookup>,
-  merchant: Template?,
-  required: List<Field>,
-  optional: List<Field>,
+pub type Card {
+  pub readonly name: Text,
+  pub readonly start_by: Duration,  // When its lookups start, even if a higher card is waiting.
+  pub readonly lookups: List<Lookup>,
+  pub readonly merchant: Template?,
+  pub readonly required: List<Field>,
+  pub readonly optional: List<Field>,
 }
+  // A card refers only to lookups that it has.
+  claim has_no_cycle(@lookups)
+  claim if @merchant is some(template) { refers_within(template, @lookups.size) }
+  claim all_refer_within(@required, @lookups.size) and all_refer_within(@optional, @lookups.size)
 
-// The key refers only to earlier lookups of the same card, so there are no cycles.
 pub data Lookup { service: Text, key: Template }
 
 pub data Field { name: Text, value: Template }
+
+// Each key refers only to earlier lookups.
+pub spec fn has_no_cycle(lookups: [Lookup]) -> Bool {
+  every position, lookup in lookups { refers_within(lookup.key, position) }
+}
+
+pub spec fn all_refer_within(fields: [Field], count: Int) -> Bool {
+  every field in fields { refers_within(field.value, count) }
+}
 
 // A layout that's well-formed JSON of the right shape, but makes no sense.
 pub data Invalid { message: Text }
@@ -126,6 +138,8 @@ fn read_card(given: CardJson, start_by: Duration, services: Set<Text>) -> Card {
 }
 
 fn read_fields(given: Map<Text, Text>, lookup_names: [Text]) -> List<Field> {
+  claim if succeeds { all_refer_within(result, lookup_names.size) }
+
   given.map((name, source) => Field {
     name,
     value: read_template(source, lookup_names, "the field \"{name}\""),

@@ -23,6 +23,8 @@ pub fn Gap.is_final(self) -> Bool { self is not :awaiting(_) }
 
 // Returns a link for each lookup.
 pub fn follow(lookups: [Lookup], answers: Answers) -> List<Link> {
+  proved require layout.has_no_cycle(lookups)
+  claim never panics
   claim has_real_gaps(result, answers)
 
   var links = List<Link>()
@@ -47,6 +49,9 @@ pub fn unanswered(links: [Link], answers: Answers) -> List<Query> {
 
 // A final gap is reported before one that's awaited, so that nobody waits for a lost cause.
 pub fn fill(template: Template, links: [Link], answers: Answers) -> Value {
+  proved require templates.refers_within(template, links.size)
+  claim never panics
+
   // A value is known exactly when all the data in it has arrived.
   claim (result is :known(_)) == every part in template {
     if part is :reference(reference) { has_arrived(reference, links, answers) }

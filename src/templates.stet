@@ -17,8 +17,17 @@ pub fn Mistake.message(self) -> Text {
   }
 }
 
+// The template refers only to the first `count` lookups of its card.
+pub spec fn refers_within(template: [Part], count: Int) -> Bool {
+  every part in template {
+    if part is :reference(reference) { reference.lookup < count }
+  }
+}
+
 // Parses a template that may refer to the lookups with these names.
 pub fn parse(source: Str, lookup_names: [Text]) -> Template {
+  claim if succeeds { refers_within(result, lookup_names.size) }
+
   if source.is_blank() { fail Mistake.blank }
 
   var parts = Template(), rest = source
