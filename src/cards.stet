@@ -48,7 +48,7 @@ pub fn assess(card: Card, answers: Answers) -> Progress {
 
   // A card is never blamed for a failure that didn't happen, or kept waiting for an answer it has.
   claim if result.state is :failed(lack) {
-    lack.gap.is_final() and lookups.is_real(lack.gap, answers)
+    lack.gap.is_final() and lookups.is_real(lack.gap, chain, answers)
   }
 
   claim if result.state is :waiting(lack) {
@@ -94,7 +94,7 @@ fn fill_in(
   }
 
   claim if lookups.has_real_gaps(links, answers) {
-    every lack in result { lookups.is_real(lack.gap, answers) }
+    every lack in result { lookups.is_real(lack.gap, links, answers) }
   }
 
   claim every name, _ in old fields { fields.has(name) }
