@@ -1,5 +1,5 @@
 // Says whether a card could be shown, given the answers so far.
-import ./layout { Card }
+import ./layout { Card, Field }
 import ./lookups { Answers, Gap, Link, Query, Value }
 
 // A card that names a merchant can't be shown until it's known, since it might be a repeat.
@@ -20,12 +20,69 @@ pub data Progress {
   unanswered: List<Query>,
 }
 
-pub fn Content.may_gain_fields(self) -> Bool { @left_out.any(lack => not lack.gap.is_final()) }
+pub fn Content.may_gain_fields(self) -> Bool {
+  claim result == any lack in @left_out { lack.gap is :awaiting(_) }
+
+  @left_out.any(lack => not lack.gap.is_final())
+}
 
 // The content has every field that the card requires, and a merchant if the card names one.
 pub spec fn is_complete(card: Card, content: Content) -> Bool {
   (content.merchant is none) == (card.merchant is none)
     and every field in card.required { content.fields.has(field.name) }
+}
+
+// The card can't be shown without this, and the answers to its own lookups don't provide it.
+pub spec fn truly_lacks(card: Card, lack: Lack, answers: Answers) -> Bool {
+  links = lookups.follow(card.lookups, answers)
+  lookups.is_real(lack.gap, links, answers) and match lack.need {
+    :merchant =>
+      card.merchant is some(template) and lookups.holds_up(lack.gap, template, links, answers)
+    :field(_) => any field in card.required { is_lack_of(field, lack, links, answers) }
+  }
+}
+
+pub spec fn is_merchant_of(card: Card, merchant: Str, answers: Answers) -> Bool {
+  card.merchant is some(template)
+    and lookups.spells(merchant, template, lookups.follow(card.lookups, answers), answers)
+}
+
+// Each field has the text that its template spells, and each optional one is either there or left
+// out for a true reason.
+pub spec fn is_content_of(card: Card, content: Content, answers: Answers) -> Bool {
+  links = lookups.follow(card.lookups, answers)
+  (if content.merchant is some(merchant) { is_merchant_of(card, merchant, answers) })
+    and (every name, text in content.fields {
+      is_among(card.required, name, text, links, answers)
+        or is_among(card.optional, name, text, links, answers)
+    })
+    and accounts_for(card.optional, content.fields, content.left_out, links, answers)
+}
+
+spec fn is_among(wanted: [Field], name: Str, text: Str, links: [Link], answers: Answers) -> Bool {
+  any field in wanted {
+    field.name == name and lookups.spells(text, field.value, links, answers)
+  }
+}
+
+spec fn accounts_for(
+  wanted: [Field],
+  fields: Map<Text, Text>,
+  lacks: [Lack],
+  links: [Link],
+  answers: Answers,
+) -> Bool {
+  (every field in wanted {
+    fields.has(field.name) or any lack in lacks { is_lack_of(field, lack, links, answers) }
+  })
+    and every lack in lacks {
+      lookups.is_real(lack.gap, links, answers)
+        and any field in wanted { is_lack_of(field, lack, links, answers) }
+    }
+}
+
+spec fn is_lack_of(field: Field, lack: Lack, links: [Link], answers: Answers) -> Bool {
+  lack.need == :field(field.name) and lookups.holds_up(lack.gap, field.value, links, answers)
 }
 
 spec fn is_lost(value: Value) -> Bool { value is :missing(gap) and gap is not :awaiting(_) }
@@ -48,12 +105,18 @@ pub fn assess(card: Card, answers: Answers) -> Progress {
 
   // A card is never blamed for a failure that didn't happen, or kept waiting for an answer it has.
   claim if result.state is :failed(lack) {
-    lack.gap.is_final() and lookups.is_real(lack.gap, chain, answers)
+    lack.gap is not :awaiting(_) and truly_lacks(card, lack, answers)
   }
 
   claim if result.state is :waiting(lack) {
-    lack.gap is :awaiting(query) and not answers.has(query)
+    lack.gap is :awaiting(query)
+      and result.unanswered.has(query)
+      and truly_lacks(card, lack, answers)
   }
+
+  // What it shows comes from its own lookups.
+  claim if result.state is :ready(content) { is_content_of(card, content, answers) }
+  claim if result.merchant is some(merchant) { is_merchant_of(card, merchant, answers) }
 
   links = lookups.follow(card.lookups, answers)
   var merchant: Text? = none, fields = Map<Text, Text>(), lacks = List<Lack>()
@@ -80,7 +143,7 @@ pub fn assess(card: Card, answers: Answers) -> Progress {
 // Adds the wanted fields that are known, and returns the others.
 fn fill_in(
   edit fields: Map<Text, Text>,
-  wanted: [layout.Field],
+  wanted: [Field],
   links: [Link],
   answers: Answers,
 ) -> List<Lack> {
@@ -94,7 +157,11 @@ fn fill_in(
   }
 
   claim if lookups.has_real_gaps(links, answers) {
-    every lack in result { lookups.is_real(lack.gap, links, answers) }
+    accounts_for(wanted, fields, result, links, answers)
+  }
+
+  claim every name, text in fields {
+    (old fields).get(name) == text or is_among(wanted, name, text, links, answers)
   }
 
   claim every name, _ in old fields { fields.has(name) }
