@@ -4,7 +4,7 @@ import ./batches { BatchLimit, Batcher, Call }
 import ./fallbacks { CardId }
 import ./layout { Layout }
 import ./lookups { Answer, Answers, Query, Record }
-import ./screen { Screen }
+import ./screen { Screen, begins_with }
 
 // A service leaves out the keys that it has no record for.
 pub type Reply = answered(Map<Text, Record>) | failed
@@ -19,6 +19,10 @@ pub type Assembly {
   answers: Answers = Map(),
   batcher: Batcher,
 }
+  // A slot never changes once it's been sent.
+  claim every method {
+    identical(@screen.layout, old @screen.layout) and begins_with(@screen.sent, old @screen.sent)
+  }
 
 pub fn Assembly.new(take layout: Layout, take limits: Map<Text, BatchLimit>) -> Assembly {
   batcher = Batcher(layout.batch_window, layout.deadline, limits)
@@ -32,6 +36,17 @@ pub fn Assembly.advance(edit self, now: Duration) -> Duration? {
   claim (result is none) == @screen.is_finished()
   claim if result is some(wake_at) {
     now < @screen.layout.deadline and wake_at <= @screen.layout.deadline
+  }
+
+  // Each new slot is settled fairly, by the answers so far and the time that was given, and the
+  // next one is held back only for a card that may still get its data.
+  claim identical(@answers, old @answers)
+  claim every position in old @screen.sent.size..@screen.sent.size {
+    @screen.is_fair_at(position, @answers, now)
+  }
+
+  claim if @screen.layout.slots.get(@screen.sent.size) is some(slot) {
+    @screen.must_wait(slot, @answers, now)
   }
 
   @screen.send_settled(@answers, now)

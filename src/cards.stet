@@ -117,6 +117,9 @@ pub fn assess(card: Card, answers: Answers) -> Progress {
   // What it shows comes from its own lookups.
   claim if result.state is :ready(content) { is_content_of(card, content, answers) }
   claim if result.merchant is some(merchant) { is_merchant_of(card, merchant, answers) }
+  claim if card.merchant is some(template) and lookups.fill(template, chain, answers) is :known(_) {
+    result.merchant is not none
+  }
 
   links = lookups.follow(card.lookups, answers)
   var merchant: Text? = none, fields = Map<Text, Text>(), lacks = List<Lack>()

@@ -1,7 +1,7 @@
 // Chooses each slot's card, from the top down. A choice is final, and only this module can make
 // one.
 import ./cards { Content, Lack, Progress }
-import ./layout { Layout, Slot }
+import ./layout { Card, Layout, Slot }
 import ./lookups { Answers }
 
 // Why a card lost to a lower one.
@@ -53,6 +53,9 @@ pub fn Screen.send_settled(edit self, answers: Answers, now: Duration) {
   // Nobody waits past the deadline.
   claim if now >= @layout.deadline { @is_finished() }
 
+  claim every position in old @sent.size..@sent.size { @is_fair_at(position, answers, now) }
+  claim @is_finished() or @must_wait(@layout.slots[@sent.size], answers, now)
+
   while not @is_finished() {
     if not @send_next(answers, now) { return }
   }
@@ -63,20 +66,12 @@ fn Screen.send_next(edit self, answers: Answers, now: Duration) -> Bool {
   require not @is_finished()
 
   spec position = old @sent.size
-  spec candidates = old @layout.slots[@sent.size].cards
   claim @sent.size == if result { position + 1 } else { position }
   claim if now >= @layout.deadline { result }
-
-  // A lower choice wins only when every higher one has failed, been ruled out or run out of time.
   claim if result {
-    every rank, drop in @sent[position].dropped {
-      is_deserved(drop, cards.assess(candidates[rank], answers), old @sent, now >= @layout.deadline)
-    }
-  }
-
-  // What's shown is the winner's own content.
-  claim if result and @sent[position].shown is some(content) {
-    cards.assess(candidates[@sent[position].dropped.size], answers).state == :ready(content)
+    @is_fair_at(position, answers, now)
+  } else {
+    @must_wait(@layout.slots[position], answers, now)
   }
 
   choice = @choose(@layout.slots[@sent.size], answers, now) else return false
@@ -96,17 +91,19 @@ pub fn Screen.reason_to_drop(self, progress: Progress) -> Drop? {
 fn Screen.choose(self, slot: Slot, answers: Answers, now: Duration) -> Choice? {
   spec is_late = now >= @layout.deadline
   claim if result is some(choice) {
-    every rank, drop in choice.dropped {
-      is_deserved(drop, cards.assess(slot.cards[rank], answers), @sent, is_late)
-    }
+    is_fair(choice, slot, @sent, @layout, answers, now)
+  } else {
+    @must_wait(slot, answers, now)
   }
 
   var dropped = List<Drop>()
   for done, card in slot.cards {
     invariant dropped.size == done
     invariant every rank, drop in dropped {
-      is_deserved(drop, cards.assess(slot.cards[rank], answers), @sent, is_late)
+      is_deserved(drop, slot.cards[rank], @sent, answers, is_late)
     }
+
+    invariant is_late or every rank in 0..done { @is_out(slot.cards[rank], answers) }
 
     progress = cards.assess(card, answers)
     if @reason_to_drop(progress) is some(drop) {
@@ -124,7 +121,7 @@ fn Screen.choose(self, slot: Slot, answers: Answers, now: Duration) -> Choice? {
   Choice { at: now, dropped, shown: none }
 }
 
-spec fn begins_with(sent: [Choice], earlier: [Choice]) -> Bool {
+pub spec fn begins_with(sent: [Choice], earlier: [Choice]) -> Bool {
   earlier.size <= sent.size
     and every position, choice in earlier { identical(sent[position], choice) }
 }
@@ -136,12 +133,77 @@ spec fn fits(choice: Choice, slot: Slot) -> Bool {
   slot.cards.get(choice.dropped.size) is some(card) and cards.is_complete(card, content)
 }
 
-spec fn is_deserved(drop: Drop, progress: Progress, above: [Choice], is_late: Bool) -> Bool {
+// The slot at this position got the choice that these answers called for at this time.
+pub spec fn Screen.is_fair_at(self, position: Int, answers: Answers, now: Duration) -> Bool {
+  @sent.get(position) is some(choice)
+    and @layout.slots.get(position) is some(slot)
+    and is_fair(choice, slot, @sent[..position], @layout, answers, now)
+}
+
+// A lower choice wins only when every higher one has failed, been ruled out or run out of time.
+spec fn is_fair(
+  choice: Choice,
+  slot: Slot,
+  above: [Choice],
+  layout: Layout,
+  answers: Answers,
+  now: Duration,
+) -> Bool {
+  choice.at == now
+    and (every rank, drop in choice.dropped {
+      slot.cards.get(rank) is some(card)
+        and is_deserved(drop, card, above, answers, now >= layout.deadline)
+    })
+    and if choice.shown is some(content) {
+      slot.cards.get(choice.dropped.size) is some(card)
+        and cards.assess(card, answers).state == :ready(content)
+        and cards.is_content_of(card, content, answers)
+        and (now >= layout.optional_by or not awaits_a_field(content))
+    }
+}
+
+spec fn is_deserved(
+  drop: Drop,
+  card: Card,
+  above: [Choice],
+  answers: Answers,
+  is_late: Bool,
+) -> Bool {
+  progress = cards.assess(card, answers)
   match drop {
-    :failed(lack) => progress.state == :failed(lack)
-    :out_of_time(lack) => progress.state == :waiting(lack) and is_late
+    :failed(lack) => progress.state == :failed(lack) and cards.truly_lacks(card, lack, answers)
+    :out_of_time(lack) =>
+      progress.state == :waiting(lack) and cards.truly_lacks(card, lack, answers) and is_late
     :ruled_out(clash) => progress.merchant == clash.merchant
+      and cards.is_merchant_of(card, clash.merchant, answers)
       and above.get(clash.slot) is some(choice)
       and merchant_of(choice) == clash.merchant
   }
+}
+
+// The slot's best remaining card is waiting for data, and still has time.
+pub spec fn Screen.must_wait(self, slot: Slot, answers: Answers, now: Duration) -> Bool {
+  now < @layout.deadline and any rank, card in slot.cards {
+    @is_best_left(slot, rank, answers) and match cards.assess(card, answers).state {
+      :waiting(_) => true
+      :ready(content) => now < @layout.optional_by and awaits_a_field(content)
+      :failed(_) => false
+    }
+  }
+}
+
+pub spec fn Screen.is_best_left(self, slot: Slot, rank: Int, answers: Answers) -> Bool {
+  slot.cards.get(rank) is some(card)
+    and not @is_out(card, answers)
+    and every higher in 0..rank { @is_out(slot.cards[higher], answers) }
+}
+
+// The card has failed, or a slot that's been sent shows its merchant.
+pub spec fn Screen.is_out(self, card: Card, answers: Answers) -> Bool {
+  progress = cards.assess(card, answers)
+  progress.state is :failed(_) or (progress.merchant is some(merchant) and @merchants.has(merchant))
+}
+
+spec fn awaits_a_field(content: Content) -> Bool {
+  any lack in content.left_out { lack.gap is :awaiting(_) }
 }
