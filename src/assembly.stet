@@ -24,7 +24,20 @@ pub type Assembly {
     identical(@screen.layout, old @screen.layout) and begins_with(@screen.sent, old @screen.sent)
   }
 
+  // No service is asked the same thing twice, or for more at once than it takes.
+  claim every record in @calls { record.call.is_proper(@batcher.limits) }
+  claim never_overlap(@calls)
+
+  // The calls are just what the batcher has sent.
+  claim every query: Query {
+    @batcher.has_sent(query) == any record in @calls { record.call.asks(query) }
+  }
+  claim every method { identical(@batcher.limits, old @batcher.limits) }
+
 pub fn Assembly.new(take layout: Layout, take limits: Map<Text, BatchLimit>) -> Assembly {
+  claim identical(result.screen.layout, layout) and identical(result.batcher.limits, limits)
+  claim result.screen.sent.is_empty() and result.calls.is_empty()
+
   batcher = Batcher(layout.batch_window, layout.deadline, limits)
   Assembly { screen: Screen(layout), batcher }
 }
@@ -83,5 +96,14 @@ fn Reply.answer_for(self, key: Str) -> Answer {
   match self {
     :answered(records) => :found(records.get(key) else return :no_record)
     :failed => :call_failed
+  }
+}
+
+spec fn never_overlap(calls: [CallRecord]) -> Bool {
+  every j in 0..calls.size {
+    every i in 0..j {
+      calls[i].call.service != calls[j].call.service
+        or every key in calls[j].call.keys { not calls[i].call.keys.has(key) }
+    }
   }
 }

@@ -8,10 +8,18 @@ pub data Call { service: Text, keys: List<Text> }
 pub type Batcher {
   window: Duration,
   deadline: Duration,
-  limits: Map<Text, BatchLimit>,  // A service that isn't here takes any number of keys.
+  pub readonly limits: Map<Text, BatchLimit>,  // A service that isn't here has no limit.
   asked: Set<Query> = Set(),
   open: Map<Text, Batch> = Map(),
 }
+  // An open batch has room for another key, and none of its keys can be added again.
+  claim every service, batch in @open {
+    batch.keys.size >= 1
+      and (if @limits.get(service) is some(limit) { batch.keys.size < limit })
+      and has_no_repeat(batch.keys)
+      and every key in batch.keys { @asked.has(Query { service, key }) }
+  }
+  claim every method { identical(@limits, old @limits) }
 
 type Batch { due: Duration, keys: List<Text> }
 
@@ -20,11 +28,23 @@ pub fn Batcher.new(
   deadline: Duration,
   take limits: Map<Text, BatchLimit>,
 ) -> Batcher {
+  claim identical(result.limits, limits)
+  claim every query: Query { not result.has_taken(query) }
+
   Batcher { window, deadline, limits }
 }
 
 // Adds a query unless it was added before. If that fills a batch, returns the call to make now.
 pub fn Batcher.add(edit self, query: Query, now: Duration) -> Call? {
+  claim if result is some(call) { (old self).may_send(call) }
+  claim every other: Query {
+    @has_sent(other) == ((old self).has_sent(other) or (result is some(call) and call.asks(other)))
+  }
+
+  claim every other: Query {
+    @has_taken(other) == ((old self).has_taken(other) or other == query)
+  }
+
   if not @asked.add(query) { return none }
 
   // Near the deadline, a whole window would leave the service no time to answer.
@@ -39,8 +59,27 @@ pub fn Batcher.add(edit self, query: Query, now: Duration) -> Call? {
 
 // Closes the batches that have waited long enough, and returns their calls.
 pub fn Batcher.take_due(edit self, now: Duration) -> List<Call> {
+  claim every call in result { (old self).may_send(call) }
+  claim every j in 0..result.size {
+    every i in 0..j { result[i].service != result[j].service }
+  }
+
+  claim every query: Query {
+    @has_sent(query) == ((old self).has_sent(query) or any call in result { call.asks(query) })
+  }
+
+  claim every query: Query { @has_taken(query) == (old self).has_taken(query) }
+
   var calls = List<Call>()
   for service, batch in @open {
+    invariant every call in calls {
+      @open.get(call.service) is some(closed) and closed.due <= now and call.keys == closed.keys
+    }
+
+    invariant every name, other in @open {
+      _rest.has(name) or other.due > now or any call in calls { call.service == name }
+    }
+
     if batch.due <= now { calls.push(Call { service, keys: batch.keys }) }
   }
 
@@ -49,3 +88,32 @@ pub fn Batcher.take_due(edit self, now: Duration) -> List<Call> {
 }
 
 pub fn Batcher.next_due(self) -> Duration? { @open.map((_, batch) => batch.due).min() }
+
+pub spec fn Call.asks(self, query: Query) -> Bool {
+  query.service == @service and @keys.has(query.key)
+}
+
+// The call asks for something, for nothing twice, and for no more than its service takes.
+pub spec fn Call.is_proper(self, limits: Map<Text, BatchLimit>) -> Bool {
+  @keys.size >= 1
+    and has_no_repeat(@keys)
+    and if limits.get(@service) is some(limit) { @keys.size <= limit }
+}
+
+// The query has been sent, or is in an open batch.
+pub spec fn Batcher.has_taken(self, query: Query) -> Bool { @asked.has(query) }
+
+pub spec fn Batcher.has_sent(self, query: Query) -> Bool {
+  @asked.has(query) and not (@open.get(query.service) is some(batch) and batch.keys.has(query.key))
+}
+
+pub spec fn Batcher.may_send(self, call: Call) -> Bool {
+  call.is_proper(@limits)
+    and every key in call.keys { not @has_sent(Query { service: call.service, key }) }
+}
+
+spec fn has_no_repeat(keys: [Text]) -> Bool {
+  every j in 0..keys.size {
+    every i in 0..j { keys[i] != keys[j] }
+  }
+}
