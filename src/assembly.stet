@@ -34,6 +34,21 @@ pub type Assembly {
   }
   claim every method { identical(@batcher.limits, old @batcher.limits) }
 
+  // There's an answer for just the keys of the calls that have ended.
+  claim every query: Query {
+    @answers.has(query) == any record in @calls {
+      record.outcome is not :unanswered and record.call.asks(query)
+    }
+  }
+
+  // An answer never changes, and nor does a call, except that it ends once.
+  claim every method {
+    every query, answer in old @answers {
+      @answers.get(query) is some(kept) and identical(kept, answer)
+    }
+  }
+  claim every method { carries_on(@calls, old @calls) }
+
 pub fn Assembly.new(take layout: Layout, take limits: Map<Text, BatchLimit>) -> Assembly {
   claim identical(result.screen.layout, layout) and identical(result.batcher.limits, limits)
   claim result.screen.sent.is_empty() and result.calls.is_empty()
@@ -85,6 +100,21 @@ pub fn Assembly.advance(edit self, now: Duration) -> Duration? {
 pub fn Assembly.receive(edit self, call_number: Size, reply: Reply, now: Duration) {
   require call_number < @calls.size and @calls[call_number].outcome is :unanswered
 
+  // It records just what the reply says about the keys of this call.
+  spec before = old @calls[call_number]
+  claim every query, answer in @answers {
+    if before.call.asks(query) { reply.says(query.key, answer) } else { (old @answers).has(query) }
+  }
+
+  claim @calls == (old @calls).with_item_at(call_number, CallRecord {
+    ..before,
+    outcome: if reply is :answered(_) { :answered(now) } else { :failed(now) },
+  })
+
+  claim identical(@screen, old @screen)
+    and identical(@batcher, old @batcher)
+    and identical(@started, old @started)
+
   edit record = @calls[call_number]
   record.outcome = if reply is :failed { :failed(now) } else { :answered(now) }
   for key in record.call.keys {
@@ -96,6 +126,24 @@ fn Reply.answer_for(self, key: Str) -> Answer {
   match self {
     :answered(records) => :found(records.get(key) else return :no_record)
     :failed => :call_failed
+  }
+}
+
+spec fn Reply.says(self, key: Str, answer: Answer) -> Bool {
+  match answer {
+    :found(record) =>
+      self is :answered(records) and records.get(key) is some(given) and identical(record, given)
+    :no_record => self is :answered(records) and not records.has(key)
+    :call_failed => self is :failed
+  }
+}
+
+spec fn carries_on(calls: [CallRecord], earlier: [CallRecord]) -> Bool {
+  every number, was in earlier {
+    calls.get(number) is some(record)
+      and record.call == was.call
+      and record.sent_at == was.sent_at
+      and (was.outcome is :unanswered or record.outcome == was.outcome)
   }
 }
 
