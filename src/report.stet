@@ -5,7 +5,7 @@ import ./cards { Content, Lack }
 import ./fallbacks { CardId }
 import ./layout { Layout, Slot }
 import ./lookups { Query }
-import ./screen { Choice, Drop }
+import ./screen { Choice, Drop, Screen }
 
 pub type Line = slot(SlotLine) | card(CardLine) | call(CallLine) | done(DoneLine)
 
@@ -37,6 +37,19 @@ pub data DoneLine { slots: Int, empty_slots: Int, calls: Int, keys: Int }
 pub fn Line.printed(self) -> Text { json.encode(self) + "\n" }
 
 pub fn slot_line(slot: Slot, choice: Choice) -> Line {
+  // The line shows the winner, with all of its content and nothing else.
+  claim result is :slot(line)
+    and line.slot == slot.name
+    and line.at_ms == choice.at.ms()
+    and if choice.shown is some(shown) {
+      slot.cards.get(choice.dropped.size) is some(winner)
+        and line.card == winner.name
+        and line.merchant == shown.merchant
+        and identical(line.fields, shown.fields)
+    } else {
+      line.card is none and line.merchant is none and line.fields.is_empty()
+    }
+
   content = choice.shown else return :slot(SlotLine { slot: slot.name, at_ms: choice.at.ms() })
   :slot(SlotLine {
     slot: slot.name,
@@ -50,6 +63,22 @@ pub fn slot_line(slot: Slot, choice: Choice) -> Line {
 // A line for every card and every call, and then the totals.
 pub fn closing_trace(assembly: Assembly) -> List<Line> {
   require assembly.screen.is_finished()
+
+  // Each card and each call has one line, in order, which tells the truth about it.
+  spec slots = assembly.screen.layout.slots
+  claim result.size == card_count(slots) + assembly.calls.size + 1
+  claim every position, slot in slots {
+    every rank in 0..slot.cards.size {
+      result.get(card_count(slots[..position]) + rank) is some(:card(line))
+        and explains(line, assembly.screen, position, rank)
+    }
+  }
+
+  claim every number, record in assembly.calls {
+    result.get(card_count(slots) + number) is some(:call(line)) and describes(line, record)
+  }
+
+  claim result.last() is some(:done(_))
 
   layout = assembly.screen.layout
   var lines = List<Line>()
@@ -125,4 +154,41 @@ fn call_line(record: CallRecord) -> Line {
     outcome,
     ended_ms,
   })
+}
+
+spec fn card_count(slots: [Slot]) -> Int { slots.sum(slot => slot.cards.size) }
+
+// The line names the card, and gives the verdict and the reason that the screen has for it. How a
+// lack or a choice is put into words is only tested.
+spec fn explains(line: CardLine, screen: Screen, position: Int, rank: Int) -> Bool {
+  slot = screen.layout.slots.get(position) else return false
+  choice = screen.sent.get(position) else return false
+  card = slot.cards.get(rank) else return false
+  drop = choice.dropped.get(rank)
+  line.slot == slot.name and line.card == card.name and match line.verdict {
+    :chosen => rank == choice.dropped.size
+      and choice.shown is some(content)
+      and line.why == explain_choice(content, rank)
+    :outranked => rank > choice.dropped.size
+      and choice.shown is not none
+      and line.why == "{slot.cards[choice.dropped.size].name} ranks higher, and was shown"
+    :failed => drop is some(:failed(lack)) and line.why == describe_lack(lack)
+    :out_of_time => drop is some(:out_of_time(lack)) and line.why == describe_lack(lack)
+    :ruled_out => drop is some(:ruled_out(clash))
+      and clash.slot < position
+      and screen.sent[clash.slot].shown?.merchant == clash.merchant
+      and line.why
+        == "merchant {clash.merchant} is already in {screen.layout.slots[clash.slot].name}"
+  }
+}
+
+spec fn describes(line: CallLine, record: CallRecord) -> Bool {
+  line.service == record.call.service
+    and line.keys == record.call.keys
+    and line.sent_ms == record.sent_at.ms()
+    and match line.outcome {
+      :answered => record.outcome is :answered(time) and line.ended_ms == time.ms()
+      :failed => record.outcome is :failed(time) and line.ended_ms == time.ms()
+      :abandoned => record.outcome is :unanswered and line.ended_ms is none
+    }
 }

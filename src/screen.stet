@@ -36,6 +36,15 @@ pub type Screen {
   // dropped.
   claim every position, choice in @sent { fits(choice, @layout.slots[position]) }
 
+  // A card is ruled out only by a higher slot that does show the merchant.
+  claim every position, choice in @sent {
+    every drop in choice.dropped {
+      if drop is :ruled_out(clash) {
+        clash.slot < position and merchant_of(@sent[clash.slot]) == clash.merchant
+      }
+    }
+  }
+
   // `merchants` says exactly what the sent slots show.
   claim every position, choice in @sent {
     if merchant_of(choice) is some(merchant) { @merchants.get(merchant) == position }
