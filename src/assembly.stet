@@ -77,11 +77,26 @@ pub fn Assembly.advance(edit self, now: Duration) -> Duration? {
     @screen.must_wait(slot, @answers, now)
   }
 
+  // What that card lacks has been asked for, or is in a batch that won't be slept through.
+  claim every query: Query {
+    if @screen.is_waiting_for(query, @answers) { @batcher.has_taken(query) }
+  }
+
+  claim if result is some(wake_at) {
+    wake_at > now
+      and @batcher.has_none_due(wake_at - 1us)
+      and (now >= @screen.layout.optional_by or wake_at <= @screen.layout.optional_by)
+  }
+
   @screen.send_settled(@answers, now)
   if @screen.is_finished() { return none }
 
   plan = fallbacks.plan(@screen, @answers, now)
-  for (card, queries) in plan.wanted {
+  for done, (card, queries) in plan.wanted {
+    invariant every (_, earlier) in plan.wanted[..done] {
+      every query in earlier { @batcher.has_taken(query) }
+    }
+
     if not @started.has(card) { @started[card] = now }
     for query in queries {
       if @batcher.add(query, now) is some(call) { @calls.push(CallRecord { call, sent_at: now }) }

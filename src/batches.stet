@@ -69,6 +69,7 @@ pub fn Batcher.take_due(edit self, now: Duration) -> List<Call> {
   }
 
   claim every query: Query { @has_taken(query) == (old self).has_taken(query) }
+  claim @has_none_due(now)
 
   var calls = List<Call>()
   for service, batch in @open {
@@ -88,6 +89,11 @@ pub fn Batcher.take_due(edit self, now: Duration) -> List<Call> {
 }
 
 pub fn Batcher.next_due(self) -> Duration? { @open.map((_, batch) => batch.due).min() }
+
+// No open batch has to be sent by this time.
+pub spec fn Batcher.has_none_due(self, time: Duration) -> Bool {
+  every _, batch in @open { batch.due > time }
+}
 
 pub spec fn Call.asks(self, query: Query) -> Bool {
   query.service == @service and @keys.has(query.key)

@@ -18,10 +18,21 @@ type Rivals { merchants: Set<Text> = Set(), has_unknown: Bool = false }
 // A card starts at its own time, or sooner if the one above it had its turn and was dropped.
 // Nothing starts below a card that's sure to be available.
 pub fn plan(screen: Screen, answers: Answers, now: Duration) -> Plan {
+  // The card that holds up the screen never has to wait for its turn.
+  claim result.covers(screen, answers)
+  claim if result.next_start is some(time) { time > now }
+
   var plan = Plan {}, above = Rivals {}
   for slot in screen.sent.size..screen.layout.slots.size {
+    invariant slot == screen.sent.size or plan.covers(screen, answers)
+
     var has_turn = true, contenders = Rivals {}
     for rank, card in screen.layout.slots[slot].cards {
+      invariant plan.covers(screen, answers)
+        or (slot == screen.sent.size and has_turn and every higher in 0..rank {
+          screen.is_out(screen.layout.slots[slot].cards[higher], answers)
+        })
+
       progress = cards.assess(card, answers)
       has_turn = has_turn or now >= card.start_by
       if screen.reason_to_drop(progress) is not none {
@@ -44,6 +55,14 @@ pub fn plan(screen: Screen, answers: Answers, now: Duration) -> Plan {
   }
 
   plan
+}
+
+spec fn Plan.covers(self, screen: Screen, answers: Answers) -> Bool {
+  every query: Query {
+    if screen.is_waiting_for(query, answers) {
+      any (_, queries) in @wanted { queries.has(query) }
+    }
+  }
 }
 
 fn Plan.wake_by(edit self, time: Duration) { @next_start = min(@next_start else time, time) }

@@ -2,7 +2,7 @@
 // one.
 import ./cards { Content, Lack, Progress }
 import ./layout { Card, Layout, Slot }
-import ./lookups { Answers }
+import ./lookups { Answers, Query }
 
 // Why a card lost to a lower one.
 pub type Drop = failed(Lack) | ruled_out(Clash) | out_of_time(Lack)
@@ -201,7 +201,14 @@ pub spec fn Screen.must_wait(self, slot: Slot, answers: Answers, now: Duration) 
   }
 }
 
-pub spec fn Screen.is_best_left(self, slot: Slot, rank: Int, answers: Answers) -> Bool {
+// The next slot's best remaining card could make this query now, and has no answer to it.
+pub spec fn Screen.is_waiting_for(self, query: Query, answers: Answers) -> Bool {
+  @layout.slots.get(@sent.size) is some(slot) and any rank, card in slot.cards {
+    @is_best_left(slot, rank, answers) and cards.assess(card, answers).unanswered.has(query)
+  }
+}
+
+spec fn Screen.is_best_left(self, slot: Slot, rank: Int, answers: Answers) -> Bool {
   slot.cards.get(rank) is some(card)
     and not @is_out(card, answers)
     and every higher in 0..rank { @is_out(slot.cards[higher], answers) }
