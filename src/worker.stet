@@ -61,6 +61,20 @@ fn coordinate(take assembly: Assembly) {
 
 // Advances the assembly, and hands its new slots and calls to the other tasks.
 fn step(edit assembly: Assembly, now: Duration) -> Duration? {
+  // Each new slot and each new call is handed on once, in order.
+  claim before report.slot_line(slot, _) {
+    (old assembly).screen.layout.slots.get(
+      (old assembly).screen.sent.size + report.slot_line.calls.size
+    ) == slot
+  }
+
+  claim before enqueue<Job>(_, job) {
+    job.number == (old assembly).calls.size + enqueue<Job>.calls.size
+  }
+
+  claim enqueue<Text>.calls.size == assembly.screen.sent.size - (old assembly).screen.sent.size
+  claim enqueue<Job>.calls.size == assembly.calls.size - (old assembly).calls.size
+
   first_slot = assembly.screen.sent.size
   first_call = assembly.calls.size
   wake_at = assembly.advance(now)

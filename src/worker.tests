@@ -49,6 +49,37 @@ test "a slow reader doesn't cost a card its time" {
   expect written[1].0.card == "reorder" and written[1].0.at_ms == 75
 }
 
+// The generated screens never make more than nine calls.
+test "with hundreds of calls that end in any order, each slot is written once" {
+  sim.set_max_delay(0ms)
+  is_down = each(true, false)
+  keys = List.filled_by(200, number => "k{number}")
+  var latencies = Map<Text, Int>(), records = Map<Text, Map<Text, Text>>()
+  for number, key in keys {
+    latencies[key] = number + number * 7 % 10
+    records[key] = Map.of_pairs([("id", key), ("name", "Shop")])
+  }
+
+  provider = services.read_stand_ins("""
+    \{"shops": \{"latency_ms": 0, "max_batch": 1, "down": {is_down},
+               "slow_keys": {json.encode(latencies)}, "records": {json.encode(records)}}}
+    """)
+  layout = layout_of(keys.map(key => [shop_card(key), plain_card]))
+  var written = List<(Text, Text?)>()
+  with Services = provider {
+    run(Assembly(layout, provider.batch_limits()), text => {
+      if json.try_decode<Line>(text) is some(:slot(line)) { written.push((line.slot, line.card)) }
+    })
+
+    expect Services.fetch.calls.flat_map(call => call.args.keys).sorted() == keys.sorted()
+  }
+
+  expect written.size == keys.size
+  for position, (slot, card) in written {
+    expect slot == "s{position}" and card == if is_down { "plain" } else { keys[position] }
+  }
+}
+
 type Lost {}
 
 test "the work stops as soon as the output is lost" {
