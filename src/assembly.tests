@@ -16,6 +16,15 @@ test "slots share a call, and a key that two of them want is asked once" {
   expect assembly.screen.sent.map(choice => choice.dropped.size) == [0, 0, 1]
 }
 
+test "a batch waits for the whole of the layout's window" {
+  window = each(2ms, 60ms)
+  var assembly = Assembly(Layout { ..layout_of([[shop_card("a")]]), batch_window: window }, Map())
+  expect assembly.advance(0ms) == window
+  expect assembly.advance(window - 1us) == window and assembly.calls.is_empty()
+  _ = assembly.advance(window)
+  expect assembly.calls.size == 1
+}
+
 test "with no replies, it wakes for each fallback and finishes at the deadline" {
   var assembly = Assembly(layout_of([[shop_card("a"), shop_card("b")]]), Map())
   var wakes: List<Duration> = [], now = 0ms
