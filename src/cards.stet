@@ -114,6 +114,11 @@ pub fn assess(card: Card, answers: Answers) -> Progress {
       and truly_lacks(card, lack, answers)
   }
 
+  // It wants every lookup that it could make and has no answer to, also for an optional field.
+  claim every query: Query {
+    result.unanswered.has(query) == (chain.has(:asks(query)) and not answers.has(query))
+  }
+
   // What it shows comes from its own lookups.
   claim if result.state is :ready(content) { is_content_of(card, content, answers) }
   claim if result.merchant is some(merchant) { is_merchant_of(card, merchant, answers) }
