@@ -61,6 +61,10 @@ fn coordinate(take assembly: Assembly) {
 
 // Advances the assembly, and hands its new slots and calls to the other tasks.
 fn step(edit assembly: Assembly, now: Duration) -> Duration? {
+  // The assembly is told the time that was given, and says when to wake.
+  claim before Assembly.advance(_, time) { time == now }
+  claim last Assembly.advance returned time and time == result
+
   // Each new slot and each new call is handed on once, in order.
   claim before report.slot_line(slot, _) {
     (old assembly).screen.layout.slots.get(
