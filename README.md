@@ -61,16 +61,30 @@ The second file has an object for each service, by name.
 | `down` | If it's true, every call fails. |
 
 ## What's proved and what's tested
-These are proved of the choices that the assembler makes, for every layout and any answers:
-- A slot's choice never changes once it's made, and choices are made from the top down.
-- No two slots have the same merchant id.
-- A chosen card has every one of its required fields.
-- A card is passed over only if data that it requires has failed, a slot above shows its merchant,
-  or it's still waiting when the deadline has come.
-- Once the assembler is told that the deadline has come, it settles every slot, and it never asks
-  to sleep past it.
+The proofs are about the assembler's core, `Assembly`, which is told the time and the replies. They
+cover every layout, and any replies in any order. The numbers are those of the rules in NOTES.md.
 
-These are only tested: reading the two files, the text that templates make, when fallbacks start,
-batching (no key is asked twice, and no call is over its limit), the tasks and their clock, and
-printing the choices and the trace. The tests compare generated screens with a plain model, also
-with lost and late calls, and run the built program on 50,000 cards.
+| Rule | Proved | Only tested |
+|-|-|-|
+| 1 | Slots are settled from the top down, and no later time or reply changes one. A slot's line has the winner's name and content. Each step of the worker queues one line for each new slot. | Writing the lines as JSON, in order, and that the worker keeps to one assembly. |
+| 2 | No two slots have the same merchant id, and a slot's id is the one that its card's own lookups give. | |
+| 3 | A chosen card has all of its required fields. Each field's text is its template, filled in from the card's own lookups, each with its own service and key. | Parsing templates, and refusing a card with two fields of one name. |
+| 4 | A card is passed over only if one of its own lookups can't give data that it requires, a slot above shows its merchant, or it's still waiting at the deadline. The lookups that the card holding up the screen could make have all been sent, or are in a batch. | When other cards start, and how long a batch waits. |
+| 5 | Once it's told that the deadline has come, it settles every slot. It never asks to sleep past the deadline, `optional_by_ms` or a batch's time. | The clock, the sleeping, and abandoning open calls. |
+| 6 | Its calls never ask a service for a key twice, and none is empty or over the limit that it was given. Each step of the worker queues one job for each new call. | Reading the limits, and that the services get just those calls. |
+| 7 | The trace has one line for each card and each call, in order, with the verdict or outcome that it really had. `ruled_out` names the slot that shows the merchant, and `outranked` names the winner. | The words of the other reasons, `started_ms` and the totals. |
+
+These are proved too:
+- A reply is recorded as it was given, for the keys of its own call, and no answer ever changes.
+- The next slot is held back only while its best remaining card is waiting for data.
+- An optional field is left out only if it can't come, or hasn't come and `optional_by_ms` has.
+- Following a card's lookups and filling in its templates never panics.
+
+The other claims are about calls that return, so it's only tested that the rest of the program
+doesn't panic or hang. The proofs assume the standard library's claims, and that memory doesn't run
+out. That a reply is for a call that's still open is checked at run time, and so is the input.
+
+Reading the two files, the stand-in services and the tasks are only tested. The tests compare
+generated screens with a plain model, which gives each slot's content and each card's verdict and
+reason, also with lost and late calls. Without those faults, it checks when slots are settled and
+lookups are sent, too. A script runs the built program on 50,000 cards.
