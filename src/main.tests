@@ -77,6 +77,20 @@ test "the top slot can be read while the others are still waiting" with scenario
   })
 }
 
+test "a pause over the deadline loses no answer that came in time" with scenarios {
+  with_examples(() => {
+    process = start_command("layout good")
+    wait(50ms)  // Every call has been sent, and the last of them ends at 75 ms.
+    simulate(only: [], () => {
+      scenarios.main_host().pause(1s)
+      expect process.wait_for_exit(2s) == 0
+    })
+
+    expect summary(process.stdout())[..3].map(slot => Text(slot.cut_text(": ").1 else ""))
+      == ["Ride to work, $11.20, 4 min away", "Beef pho from Pho 9, 4.7", "20% off at Green Deli"]
+  })
+}
+
 test "a layout with no slots has only totals" with scenarios {
   with_examples(() => {
     totals = `{"type":"done","slots":0,"empty_slots":0,"calls":0,"keys":0}`
