@@ -3,7 +3,7 @@
 import sim
 import ./batches { Call }
 import ./report { CallLine, CallOutcome, CardLine, DoneLine, Verdict }
-import ./worlds { Candidate, Output, Source, World, crowded_world, deadline_ms }
+import ./worlds { Candidate, Output, Pause, Service, Source, World, crowded_world, deadline_ms }
 
 // How each query has ended, by a name such as "a/1". One that isn't here has had no reply.
 type Replies = Map<Text, CallOutcome>
@@ -102,7 +102,7 @@ fn World.settle(self, above: [Pick], replies: Replies, now_ms: Int) -> Pick? {
       if now_ms < deadline_ms { return none }
       pick.verdicts.push((:out_of_time, why))
     } else {
-      is_patient = now_ms < (@optional_by_ms else deadline_ms * 3 / 4)
+      is_patient = now_ms < @optional_cutoff_ms()
       if is_patient and facts.optional.any((_, fact) => fact is :awaited(_)) { return none }
       pick.show(rank, facts)
     }
@@ -148,6 +148,11 @@ fn picks_in(output: Output) -> List<Pick> {
   })
 }
 
+fn World.service_of(self, call: CallLine) -> Service {
+  source = Source.from_name(call.service) else panic("there's no such service")
+  @services[Int(source)]
+}
+
 fn add_reply(edit replies: Replies, call: CallLine) {
   for key in call.keys { replies["{call.service}/{key}"] = call.outcome }
 }
@@ -187,8 +192,7 @@ fn World.check(self, output: Output) {
 
   var asked = Set<(Text, Text)>()
   for call in output.calls {
-    source = Source.from_name(call.service) else panic("there's no such service")
-    expect 1 <= call.keys.size <= @services[Int(source)].max_batch + 1
+    expect 1 <= call.keys.size <= @service_of(call).max_batch + 1
     for key in call.keys { expect asked.add((call.service, key)) }
   }
 
@@ -257,8 +261,7 @@ fn card_line(output: Output, position: Int, rank: Int) -> CardLine {
 
 // A call ends as its service says, and asks only for what a card that has started is waiting for.
 fn World.check_call(self, output: Output, call: CallLine) {
-  source = Source.from_name(call.service) else panic("there's no such service")
-  service = @services[Int(source)]
+  service = @service_of(call)
   due_ms = call.sent_ms + service.latency_ms(call.keys)
   if call.outcome is :abandoned {
     expect due_ms >= finished_ms(output)
@@ -308,6 +311,26 @@ fn World.check_start(self, output: Output, position: Int, rank: Int) {
   if line.verdict is :out_of_time { expect (line.started_ms else deadline_ms) <= start_by_ms }
 }
 
+// However late the worker wakes, it never gives up on a reply that was due in time.
+fn check_with_pause(world: World, pause: Pause) {
+  sim.set_max_delay(0ms)
+  output = simulate(only: [], () => world.assemble(pause))
+  world.check(output)
+
+  for cutoff_ms in [world.optional_cutoff_ms(), deadline_ms] {
+    // To the worker, a pause that ends at that very instant looks like waking on time.
+    if pause.from_ms + pause.length_ms == cutoff_ms { continue }
+
+    settled = output.slots.first_where(line => line.at_ms >= cutoff_ms) else continue
+    for call in output.calls {
+      // A call that's sent just as the pause begins may not reach its service until it ends.
+      asked_ms = call.sent_ms + if call.sent_ms == pause.from_ms { pause.length_ms } else { 0 }
+      due_ms = asked_ms + world.service_of(call).latency_ms(call.keys)
+      if due_ms < cutoff_ms { expect call.ended_ms is some(ms) and ms <= settled.at_ms }
+    }
+  }
+}
+
 // If each service is quick or useless, and the layout leaves its cards enough time, the screen is
 // the best possible. This doesn't go by the trace's calls, so it notices a fallback that was never
 // started.
@@ -346,4 +369,8 @@ test "a crowded screen matches the model" {
 test "the rules hold when calls are lost or late, and tasks run in any order" (seed: u16) {
   world = crowded_world(seed)
   world.check(simulate(() => world.assemble()))
+}
+
+test "a pause at any time loses no reply" (seed: u16, pause: Pause) {
+  check_with_pause(crowded_world(seed), pause)
 }

@@ -1,6 +1,8 @@
 // Generated layouts and services, and what the program prints for them. model.tests judges it.
 import json
 import random
+import sim
+import tasks
 import ./assembly { Assembly }
 import ./batches { Call }
 import ./layout
@@ -51,6 +53,8 @@ pub data World {
   optional_by_ms: Time?,
   batch_window_ms: Time?,
 }
+
+pub fn World.optional_cutoff_ms(self) -> Int { @optional_by_ms else deadline_ms * 3 / 4 }
 
 // The default is README.md's. It's rounded up, as timers count whole milliseconds.
 pub fn World.start_by_ms(self, position: Int, rank: Int) -> Int {
@@ -143,14 +147,26 @@ pub data Output {
   fetched: List<Call>,  // What the services were really asked, whatever the trace says.
 }
 
-pub fn World.assemble(self) -> Output {
+// A time in which the machine runs none of the program's tasks.
+pub data Pause { from_ms: Time, length_ms: Time }
+
+fn Pause.happen(self) {
+  _ = tasks.sleep(Duration.from_ms(@from_ms))
+  sim.block_core(Duration.from_ms(@length_ms))
+}
+
+pub fn World.assemble(self, pause: Pause? = none) -> Output {
   members = Source.all.map(source => "\"{source.name}\": {@services[Int(source)].json(source)}")
   stand_ins = services.read_stand_ins("\{{members.join(",")}}")
   assembly = Assembly(layout.read(@layout_json(), stand_ins.names()), stand_ins.batch_limits())
   var printed = ""
   fetched = with Services = stand_ins {
     earlier = Services.fetch.calls.size
-    worker.run(assembly, text => printed.add(text))
+    _ = tasks.all(
+      () => worker.run(assembly, text => printed.add(text)),
+      () => if pause is some(planned) { planned.happen() },
+    )
+
     Services.fetch.calls[earlier..].map(call => Call {
       service: call.args.service,
       keys: call.args.keys,
