@@ -22,8 +22,8 @@
 - A failed call isn't tried again. Its cards fall back.
 - A full batch is sent at once, and no batch waits for more than half of the time that's left.
 - Calls that are still open when the last slot is sent are abandoned.
-- An answer that has arrived by the time its slot is settled is used, even if a busy machine
-  settles the slot a little after the deadline.
+- An answer that's due in time is used, however late a busy or paused machine settles its slot. So
+  is a late one that has arrived by then.
 - A slow reader delays the output, but not the lookups or the choices. `at_ms` is when a slot was
   settled.
 - `started_ms` is when a card first wanted a lookup. It's absent if the card never did.

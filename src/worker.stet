@@ -4,6 +4,7 @@ import queue { Queue }
 import tasks
 import ./assembly { Assembly, Reply }
 import ./batches { Call }
+import ./layout { Layout }
 import ./report
 import ./services { Services }
 
@@ -45,18 +46,34 @@ pub fn run<E>(take assembly: Assembly, write: fn(Str) fails E) {
 
 fn coordinate(take assembly: Assembly) {
   start = Clock.monotonic()
-  while step(edit assembly, Clock.monotonic() - start) is some(wake_at) {
-    // If the step ran past `wake_at`, the wait ends at once, so the others get their turn first.
-    _ = tasks.sleep(0s)
-    _ = tasks.limit_waits(start + wake_at - Clock.monotonic(), () => queue.wait_for_item(arrivals))
+  var now = 0s
+  while step(edit assembly, now) is some(wake_at) {
+    now = wait_for_replies(assembly.screen.layout, start, wake_at)
     if tasks.is_canceled() { return }  // The output was lost, and `run` fails with the reason.
 
-    for arrival in queue.drain(arrivals) {
-      assembly.receive(arrival.number, arrival.reply, Clock.monotonic() - start)
-    }
+    for arrival in queue.drain(arrivals) { assembly.receive(arrival.number, arrival.reply, now) }
   }
 
   enqueue(outbox, report.closing_trace(assembly).map(line => line.printed()).join(""))
+}
+
+// Waits until there's a reply or `wake_at` comes, and returns the time.
+fn wait_for_replies(layout: Layout, start: MonotonicTime, wake_at: Duration) -> Duration {
+  // If the step ran past `wake_at`, the wait ends at once, so the others get their turn first.
+  _ = tasks.sleep(0s)
+  _ = tasks.limit_waits(start + wake_at - Clock.monotonic(), () => queue.wait_for_item(arrivals))
+
+  // If this task wakes late, it may be ahead of calls that ended in time, and mustn't give up on
+  // them. A short sleep lets them finish, but one of 0s doesn't wait for timers that are overdue.
+  var now = Clock.monotonic() - start
+  for cutoff in [layout.optional_by, layout.deadline] {
+    if wake_at <= cutoff < now {
+      _ = tasks.sleep(1us)
+      now = Clock.monotonic() - start
+    }
+  }
+
+  now
 }
 
 // Advances the assembly, and hands its new slots and calls to the other tasks.
