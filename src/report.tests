@@ -74,6 +74,28 @@ test "a reason names the slot that has the merchant, or the card that won" {
   ]
 }
 
+test "a service isn't blamed for a lookup that was never sent" {
+  layout = layout_of([[shop_card("a"), plain_card]])
+  var assembly = Assembly(Layout { ..layout, deadline: 0ms, optional_by: 0ms }, Map())
+  _ = assembly.advance(0ms)
+  expect explanations(assembly)[0]
+    == "s0 a out_of_time: no merchant: shops/a wasn't asked for in time"
+}
+
+test "a service isn't blamed for a lookup that was sent after its slot" {
+  rated = `
+    {"name": "rated", "required": {}, "optional": {"stars": "{shop.stars}"},
+     "lookups": [{"name": "shop", "service": "shops", "key": "a"}]}
+    `
+  layout = layout_of([[rated], [shop_card("a")]])
+  var assembly = Assembly(Layout { ..layout, optional_by: each(2ms, 5ms) }, Map()), now = 0ms
+  while assembly.advance(now) is some(wake_at) { now = wake_at }
+  expect explanations(assembly) == [
+    "s0 rated chosen: first choice; no stars: shops/a wasn't asked for in time",
+    "s1 a out_of_time: no merchant: shops/a didn't arrive in time",
+  ]
+}
+
 test "the trace ends with every call and the totals" {
   expect closing_trace(finished_assembly())[7..].map(line => json.encode(line)) == [
     `{"type":"call","service":"shops","keys":["a","b"],"sent_ms":5,"outcome":"answered","ended_ms":15}`,
