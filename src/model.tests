@@ -62,10 +62,11 @@ fn with_title(name: Fact, title: Fact) -> Fact {
   }
 }
 
-fn excuse(name: Str, fact: Fact) -> Text? {
+fn excuse(name: Str, fact: Fact, asked: Set<Text>) -> Text? {
   match fact {
     :known(_) => none
-    :awaited(query) => "no {name}: {query} didn't arrive in time"
+    :awaited(query) if asked.has(query) => "no {name}: {query} didn't arrive in time"
+    :awaited(query) => "no {name}: {query} wasn't asked for in time"
     :lost(why) => "no {name}: {why}"
   }
 }
@@ -81,7 +82,7 @@ data Pick {
 // Why a card can't be shown below these slots, however much time is left.
 fn Facts.objection(self, above: [Pick]) -> (Verdict, Text)? {
   for name, fact in @required {
-    if fact is :lost(_) { return (:failed, try excuse(name, fact)) }
+    if fact is :lost(_) { return (:failed, try excuse(name, fact, Set())) }
   }
 
   some(:known(merchant)) = @required.get("merchant") else return none
@@ -89,8 +90,15 @@ fn Facts.objection(self, above: [Pick]) -> (Verdict, Text)? {
   (:ruled_out, "merchant {merchant} is already in {owner}")
 }
 
-// The model. It settles the slot below `above`, or returns none if that has to wait.
-fn World.settle(self, above: [Pick], replies: Replies, now_ms: Int) -> Pick? {
+// The model. It settles the slot below `above`, or returns none if that has to wait. `asked` has
+// the queries that were sent before now, and only affects the reasons.
+fn World.settle(
+  self,
+  above: [Pick],
+  replies: Replies,
+  now_ms: Int,
+  asked: Set<Text> = Set(),
+) -> Pick? {
   var pick = Pick {}
   for rank, card in @slots[above.size] {
     facts = @facts(card, replies)
@@ -98,20 +106,20 @@ fn World.settle(self, above: [Pick], replies: Replies, now_ms: Int) -> Pick? {
       pick.verdicts.push((:outranked, "{winner} ranks higher, and was shown"))
     } else if facts.objection(above) is some(objection) {
       pick.verdicts.push(objection)
-    } else if facts.required.filter_map((name, fact) => excuse(name, fact)) is [why, ..] {
+    } else if facts.required.filter_map((name, fact) => excuse(name, fact, asked)) is [why, ..] {
       if now_ms < deadline_ms { return none }
       pick.verdicts.push((:out_of_time, why))
     } else {
       is_patient = now_ms < @optional_cutoff_ms()
       if is_patient and facts.optional.any((_, fact) => fact is :awaited(_)) { return none }
-      pick.show(rank, facts)
+      pick.show(rank, facts, asked)
     }
   }
 
   pick
 }
 
-fn Pick.show(edit self, rank: Int, facts: Facts) {
+fn Pick.show(edit self, rank: Int, facts: Facts, asked: Set<Text>) {
   for values in [facts.required, facts.optional] {
     for name, fact in values {
       :known(text) = fact else continue
@@ -122,7 +130,7 @@ fn Pick.show(edit self, rank: Int, facts: Facts) {
   var reasons: List<Text> = [
     if rank == 0 { "first choice" } else { "every higher card was dropped" },
   ]
-  reasons.append(facts.optional.filter_map((name, fact) => excuse(name, fact)))
+  reasons.append(facts.optional.filter_map((name, fact) => excuse(name, fact, asked)))
   @verdicts.push((:chosen, reasons.join("; ")))
   @card = "{rank}"
 }
@@ -164,6 +172,11 @@ fn replies_by(output: Output, now_ms: Int) -> Replies {
   }
 
   replies
+}
+
+fn asked_before(output: Output, now_ms: Int) -> Set<Text> {
+  calls = output.calls.filter(call => call.sent_ms < now_ms)
+  Set.of(calls.flat_map(call => call.keys.map(key => "{call.service}/{key}")))
 }
 
 // The trace doesn't say which of a millisecond's replies came before a slot was settled in it, so
@@ -218,8 +231,9 @@ fn World.check(self, output: Output) {
 
   picks = picks_in(output)
   for position, line in output.slots {
+    earlier = asked_before(output, line.at_ms)
     allowed = possible_replies(output, line.at_ms)
-      .filter_map(replies => @settle(picks[..position], replies, line.at_ms))
+      .filter_map(replies => @settle(picks[..position], replies, line.at_ms, earlier))
     expect allowed.has(picks[position])
   }
 
