@@ -26,6 +26,8 @@
   is a late one that has arrived by then.
 - A slow reader delays the output, but not the lookups or the choices. `at_ms` is when a slot was
   settled.
+- The trace says that a lookup "didn't arrive in time" only if its `sent_ms` is before its slot's
+  `at_ms`. Otherwise it "wasn't asked for in time".
 - `started_ms` is when a card first wanted a lookup. It's absent if the card never did.
 - Input is refused before any slot is sent if it has an unknown member or service, a repeated name,
   a blank template, or an `optional_by_ms` or `start_by_ms` that's after the deadline.

@@ -70,7 +70,7 @@ pub fn closing_trace(assembly: Assembly) -> List<Line> {
   claim every position, slot in slots {
     every rank in 0..slot.cards.size {
       result.get(card_count(slots[..position]) + rank) is some(:card(line))
-        and explains(line, assembly.screen, position, rank)
+        and explains(line, assembly.screen, position, rank, send_times(assembly.calls))
     }
   }
 
@@ -81,10 +81,11 @@ pub fn closing_trace(assembly: Assembly) -> List<Line> {
   claim result.last() is some(:done(_))
 
   layout = assembly.screen.layout
+  times = send_times(assembly.calls)
   var lines = List<Line>()
   for position, slot in layout.slots {
     for rank, card in slot.cards {
-      (verdict, why) = explain(layout, slot, assembly.screen.sent[position], rank)
+      (verdict, why) = explain(layout, slot, assembly.screen.sent[position], rank, times)
       started_ms = assembly.started.get(CardId { slot: position, rank }).map(time => time.ms())
       lines.push(:card(CardLine { slot: slot.name, card: card.name, verdict, why, started_ms }))
     }
@@ -101,37 +102,66 @@ pub fn closing_trace(assembly: Assembly) -> List<Line> {
   lines
 }
 
-fn explain(layout: Layout, slot: Slot, choice: Choice, rank: Size) -> (Verdict, Text) {
-  if choice.dropped.get(rank) is some(drop) { return explain_drop(layout, drop) }
+type SendTimes = Map<Query, Duration>
+
+fn send_times(calls: [CallRecord]) -> SendTimes {
+  var times = SendTimes()
+  for record in calls {
+    service = record.call.service
+    for key in record.call.keys { times[Query { service, key }] = record.sent_at }
+  }
+
+  times
+}
+
+fn explain(
+  layout: Layout,
+  slot: Slot,
+  choice: Choice,
+  rank: Size,
+  times: SendTimes,
+) -> (Verdict, Text) {
+  if choice.dropped.get(rank) is some(drop) { return explain_drop(layout, drop, choice.at, times) }
 
   content = choice.shown else panic("an empty slot has dropped all of its cards")
-  if rank == choice.dropped.size { return (:chosen, explain_choice(content, rank)) }
+  if rank == choice.dropped.size {
+    return (:chosen, explain_choice(content, rank, choice.at, times))
+  }
+
   (:outranked, "{slot.cards[choice.dropped.size].name} ranks higher, and was shown")
 }
 
-fn explain_drop(layout: Layout, drop: Drop) -> (Verdict, Text) {
+fn explain_drop(
+  layout: Layout,
+  drop: Drop,
+  settled_at: Duration,
+  times: SendTimes,
+) -> (Verdict, Text) {
   match drop {
-    :failed(lack) => (:failed, describe_lack(lack))
-    :out_of_time(lack) => (:out_of_time, describe_lack(lack))
+    :failed(lack) => (:failed, describe_lack(lack, settled_at, times))
+    :out_of_time(lack) => (:out_of_time, describe_lack(lack, settled_at, times))
     :ruled_out(clash) =>
       (:ruled_out, "merchant {clash.merchant} is already in {layout.slots[clash.slot].name}")
   }
 }
 
-fn explain_choice(content: Content, rank: Size) -> Text {
+fn explain_choice(content: Content, rank: Size, settled_at: Duration, times: SendTimes) -> Text {
   var why: Text = if rank == 0 { "first choice" } else { "every higher card was dropped" }
-  for lack in content.left_out { why.add("; {describe_lack(lack)}") }
+  for lack in content.left_out { why.add("; {describe_lack(lack, settled_at, times)}") }
   why
 }
 
-fn describe_lack(lack: Lack) -> Text {
+fn describe_lack(lack: Lack, settled_at: Duration, times: SendTimes) -> Text {
   need: Str = match lack.need {
     :merchant => "merchant"
     :field(name) => name
   }
 
   match lack.gap {
-    :awaiting(query) => "no {need}: {describe_query(query)} didn't arrive in time"
+    // Whole milliseconds are compared, so that the reason agrees with the times that are printed.
+    :awaiting(query) if times.get(query) is some(sent_at) and sent_at.ms() < settled_at.ms() =>
+      "no {need}: {describe_query(query)} didn't arrive in time"
+    :awaiting(query) => "no {need}: {describe_query(query)} wasn't asked for in time"
     :call_failed(query) => "no {need}: the call for {describe_query(query)} failed"
     :no_record(query) => "no {need}: {describe_query(query)} doesn't exist"
     :no_field(query, field) => "no {need}: {describe_query(query)} has no {field}"
@@ -160,7 +190,13 @@ spec fn card_count(slots: [Slot]) -> Int { slots.sum(slot => slot.cards.size) }
 
 // The line names the card, and gives the verdict and the reason that the screen has for it. How a
 // lack or a choice is put into words is only tested.
-spec fn explains(line: CardLine, screen: Screen, position: Int, rank: Int) -> Bool {
+spec fn explains(
+  line: CardLine,
+  screen: Screen,
+  position: Int,
+  rank: Int,
+  times: SendTimes,
+) -> Bool {
   slot = screen.layout.slots.get(position) else return false
   choice = screen.sent.get(position) else return false
   card = slot.cards.get(rank) else return false
@@ -168,12 +204,13 @@ spec fn explains(line: CardLine, screen: Screen, position: Int, rank: Int) -> Bo
   line.slot == slot.name and line.card == card.name and match line.verdict {
     :chosen => rank == choice.dropped.size
       and choice.shown is some(content)
-      and line.why == explain_choice(content, rank)
+      and line.why == explain_choice(content, rank, choice.at, times)
     :outranked => rank > choice.dropped.size
       and choice.shown is not none
       and line.why == "{slot.cards[choice.dropped.size].name} ranks higher, and was shown"
-    :failed => drop is some(:failed(lack)) and line.why == describe_lack(lack)
-    :out_of_time => drop is some(:out_of_time(lack)) and line.why == describe_lack(lack)
+    :failed => drop is some(:failed(lack)) and line.why == describe_lack(lack, choice.at, times)
+    :out_of_time =>
+      drop is some(:out_of_time(lack)) and line.why == describe_lack(lack, choice.at, times)
     :ruled_out => drop is some(:ruled_out(clash))
       and clash.slot < position
       and screen.sent[clash.slot].shown?.merchant == clash.merchant
