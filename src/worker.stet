@@ -96,6 +96,23 @@ fn step(edit assembly: Assembly, now: Duration) -> Duration? {
   claim enqueue<Text>.calls.size == assembly.screen.sent.size - (old assembly).screen.sent.size
   claim enqueue<Job>.calls.size == assembly.calls.size - (old assembly).calls.size
 
+  // What's handed on is that slot's own line, and that call's own service and keys.
+  claim every report.slot_line(slot, choice) returned _ {
+    any position, sent in assembly.screen.sent {
+      assembly.screen.layout.slots.get(position) == slot and identical(sent, choice)
+    }
+  }
+
+  claim before report.Line.printed(line) {
+    last report.slot_line returned made and identical(made, line)
+  }
+
+  claim before enqueue<Text>(_, text) {
+    last report.Line.printed returned printed and text == printed
+  }
+
+  claim every enqueue<Job>(_, job) returned _ { assembly.calls.get(job.number)?.call == job.call }
+
   first_slot = assembly.screen.sent.size
   first_call = assembly.calls.size
   wake_at = assembly.advance(now)
