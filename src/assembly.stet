@@ -33,6 +33,8 @@ pub type Assembly {
     @batcher.has_sent(query) == any record in @calls { record.call.asks(query) }
   }
   claim every method { identical(@batcher.limits, old @batcher.limits) }
+  claim @batcher.window == @screen.layout.batch_window
+    and @batcher.deadline == @screen.layout.deadline
 
   // There's an answer for just the keys of the calls that have ended.
   claim every query: Query {
@@ -88,6 +90,9 @@ pub fn Assembly.advance(edit self, now: Duration) -> Duration? {
       and (now >= @screen.layout.optional_by or wake_at <= @screen.layout.optional_by)
   }
 
+  // No lookup waits in a batch for more than the window, or for over half of its time.
+  claim @batcher.keeps_time(old @batcher, now)
+
   @screen.send_settled(@answers, now)
   if @screen.is_finished() { return none }
 
@@ -95,6 +100,11 @@ pub fn Assembly.advance(edit self, now: Duration) -> Duration? {
   for done, (card, queries) in plan.wanted {
     invariant every (_, earlier) in plan.wanted[..done] {
       every query in earlier { @batcher.has_taken(query) }
+    }
+
+    invariant @batcher.keeps_time(old @batcher, now)
+    invariant every query: Query {
+      if (old @batcher).has_taken(query) { @batcher.has_taken(query) }
     }
 
     if not @started.has(card) { @started[card] = now }

@@ -6,8 +6,8 @@ pub type BatchLimit = Int where it >= 1
 pub data Call { service: Text, keys: List<Text> }
 
 pub type Batcher {
-  window: Duration,
-  deadline: Duration,
+  pub readonly window: Duration,
+  pub readonly deadline: Duration,
   pub readonly limits: Map<Text, BatchLimit>,  // A service that isn't here has no limit.
   asked: Set<Query> = Set(),
   open: Map<Text, Batch> = Map(),
@@ -19,7 +19,9 @@ pub type Batcher {
       and has_no_repeat(batch.keys)
       and every key in batch.keys { @asked.has(Query { service, key }) }
   }
-  claim every method { identical(@limits, old @limits) }
+  claim every method {
+    identical(@limits, old @limits) and @window == old @window and @deadline == old @deadline
+  }
 
 type Batch { due: Duration, keys: List<Text> }
 
@@ -28,7 +30,7 @@ pub fn Batcher.new(
   deadline: Duration,
   take limits: Map<Text, BatchLimit>,
 ) -> Batcher {
-  claim identical(result.limits, limits)
+  claim identical(result.limits, limits) and result.window == window and result.deadline == deadline
   claim every query: Query { not result.has_taken(query) }
 
   Batcher { window, deadline, limits }
@@ -44,6 +46,8 @@ pub fn Batcher.add(edit self, query: Query, now: Duration) -> Call? {
   claim every other: Query {
     @has_taken(other) == ((old self).has_taken(other) or other == query)
   }
+
+  claim @keeps_time(old self, now)
 
   if not @asked.add(query) { return none }
 
@@ -69,7 +73,7 @@ pub fn Batcher.take_due(edit self, now: Duration) -> List<Call> {
   }
 
   claim every query: Query { @has_taken(query) == (old self).has_taken(query) }
-  claim @has_none_due(now)
+  claim @has_none_due(now) and @keeps_time(old self, now)
 
   var calls = List<Call>()
   for service, batch in @open {
@@ -93,6 +97,17 @@ pub fn Batcher.next_due(self) -> Duration? { @open.map((_, batch) => batch.due).
 // No open batch has to be sent by this time.
 pub spec fn Batcher.has_none_due(self, time: Duration) -> Bool {
   every _, batch in @open { batch.due > time }
+}
+
+// No batch has been put off, and one that was opened now waits for at most the window, and for at
+// most half of the time that's left.
+pub spec fn Batcher.keeps_time(self, earlier: Batcher, now: Duration) -> Bool {
+  every service, batch in @open {
+    (earlier.open.get(service) is some(was) and batch.due == was.due)
+      or (batch.due <= now + @window
+        and batch.due <= now + (@deadline - now) / 2
+        and every key in batch.keys { not earlier.has_taken(Query { service, key }) })
+  }
 }
 
 pub spec fn Call.asks(self, query: Query) -> Bool {
