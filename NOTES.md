@@ -1,10 +1,19 @@
 # Notes
 
 ## Open questions
+- Should some lookups be kept out of a batch? All of a service's lookups share its calls, and a call
+  takes as long as its slowest key. So a first choice can run out of time because of a key that's
+  only for an optional field, or for another card. Sending optional lookups apart would prevent the
+  first case, and would cost more calls.
+- Should a lookup that no field or merchant depends on be refused, or skipped? It's sent like any
+  other, so it can hold up a batch in the same way.
+- Should a layout be refused if its times leave a lookup no chance, as when `start_by_ms` is the
+  deadline, or `batch_window_ms` is past `optional_by_ms`? It's accepted, and the trace says that
+  the lookup wasn't asked for in time.
 - The spec doesn't say whether a card should wait for a field that it can be shown without. It
-  does, but only until `optional_by_ms`, so that a slow rating can't cost the whole deadline.
+  does, but only until `optional_by_ms`.
 - Merchants are the same if their ids are the same text. If two services spell one merchant's id
-  differently, it counts as two merchants.
+  differently, even by a capital or a trailing space, it counts as two merchants.
 
 ## Rules that must always hold
 1. A slot never changes once it's been sent, and slots arrive from the top down, each once.

@@ -40,7 +40,7 @@ and 3 if the output was lost.
 | `required` | The fields that it can't be shown without, by name. |
 | `optional` | Any fields that are left out if they're missing or late. |
 | `merchant` | Its merchant's id, if it has one. |
-| `start_by_ms` | When its lookups start, even if a higher card is still waiting. By default a slot's cards are spread evenly over the first half of the deadline. |
+| `start_by_ms` | The latest that its lookups start, even if a higher card is still waiting. By default a slot's cards are spread evenly over the first half of the deadline. |
 
 Keys, fields and merchants are templates. `{shop.name}` is the field `name` of the record that the
 lookup `shop` returns, and `{{` and `}}` are plain braces. A key may use earlier lookups of its
@@ -66,12 +66,12 @@ cover every layout, and any replies in any order. The numbers are those of the r
 
 | Rule | Proved | Only tested |
 |-|-|-|
-| 1 | Slots are settled from the top down, and no later time or reply changes one. A slot's line has the winner's name and content. Each step of the worker queues one line for each new slot. | Writing the lines as JSON, in order, and that the worker keeps to one assembly. |
+| 1 | Slots are settled from the top down, and no later time or reply changes one. A slot's line has the winner's name and content. Each step of the worker queues each new slot's own line, once. | Writing the lines as JSON, in order, and that the worker keeps to one assembly. |
 | 2 | No two slots have the same merchant id, and a slot's id is the one that its card's own lookups give. | |
 | 3 | A chosen card has all of its required fields. Each field's text is its template, filled in from the card's own lookups, each with its own service and key. | Parsing templates, and refusing a card with two fields of one name. |
-| 4 | A card is passed over only if one of its own lookups can't give data that it requires, a slot above shows its merchant, or it's still waiting at the deadline. The lookups that the card holding up the screen could make have all been sent, or are in a batch. | When other cards start, and how long a batch waits. |
+| 4 | A card is passed over only if one of its own lookups can't give data that it requires, a slot above shows its merchant, or it's still waiting at the deadline. The lookups that the card holding up the screen could make have all been sent, or are in a batch. A batch is due within `batch_window_ms`, and within half of the time that was left. | When other cards start, that a batch waits for its whole window, and that the worker passes on the replies that came in time, even if it wakes late. |
 | 5 | Once it's told that the deadline has come, it settles every slot. It never asks to sleep past the deadline, `optional_by_ms` or a batch's time. | The clock, the sleeping, and abandoning open calls. |
-| 6 | Its calls never ask a service for a key twice, and none is empty or over the limit that it was given. Each step of the worker queues one job for each new call. | Reading the limits, and that the services get just those calls. |
+| 6 | Its calls never ask a service for a key twice, and none is empty or over the limit that it was given. Each step of the worker queues each new call once, with its own service and keys. | Reading the limits, and that the services get just those calls. |
 | 7 | The trace has one line for each card and each call, in order, with the verdict or outcome that it really had. `ruled_out` names the slot that shows the merchant, and `outranked` names the winner. | The words of the other reasons, `started_ms` and the totals. |
 
 These are proved too:
@@ -87,4 +87,5 @@ out. That a reply is for a call that's still open is checked at run time, and so
 Reading the two files, the stand-in services and the tasks are only tested. The tests compare
 generated screens with a plain model, which gives each slot's content and each card's verdict and
 reason, also with lost and late calls. Without those faults, it checks when slots are settled and
-lookups are sent, too. A script runs the built program on 50,000 cards.
+lookups are sent, too. Other tests pause the whole program while calls are open. Scripts run the
+built program on 50,000 cards, and through a real pause.
