@@ -1,19 +1,9 @@
 # Notes
 
 ## Open questions
-- Should some lookups be kept out of a batch? All of a service's lookups share its calls, and a call
-  takes as long as its slowest key. So a first choice can run out of time because of a key that's
-  only for an optional field, or for another card. Sending optional lookups apart would prevent the
-  first case, and would cost more calls.
-- Should a lookup that no field or merchant depends on be refused, or skipped? It's sent like any
-  other, so it can hold up a batch in the same way.
-- Should a layout be refused if its times leave a lookup no chance, as when `start_by_ms` is the
-  deadline, or `batch_window_ms` is past `optional_by_ms`? It's accepted, and the trace says that
-  the lookup wasn't asked for in time.
-- The spec doesn't say whether a card should wait for a field that it can be shown without. It
-  does, but only until `optional_by_ms`.
-- Merchants are the same if their ids are the same text. If two services spell one merchant's id
-  differently, even by a capital or a trailing space, it counts as two merchants.
+- Has a key failed if its first call has, and no card needs it for now? It hasn't while its service
+  has a retry left and the deadline is ahead, since a card may yet come to need it. So an optional
+  field whose call fails after `optional_by_ms` may be said not to have arrived in time.
 
 ## Rules that must always hold
 1. A slot never changes once it's been sent, and slots arrive from the top down, each once.
@@ -21,22 +11,34 @@
 3. A card is never shown without its required fields.
 4. A lower choice wins only when every higher one has failed, been ruled out or run out of time.
 5. Nobody waits for a service past the deadline.
-6. No service is asked the same thing twice for one screen, or for more at once than it takes.
+6. For one screen, no service is asked for a key more than twice, or gets more retries than its
+   `max_calls`. Without `retry`, it's never asked twice. It's never asked for more at once than it
+   takes.
 7. The trace says, for every card, why it was chosen or dropped.
+8. No card is dropped for a failed call while that key's other call is open or could still be sent.
+9. Once a key has an answer, no later reply or failure changes it, and it isn't asked for again.
 
 ## Other rules
 - A field that's blank in a record counts as missing.
 - A card that names a merchant isn't shown until that merchant is known.
 - When two slots want one merchant, the higher slot gets it, whichever was ready first.
-- A failed call isn't tried again. Its cards fall back.
+- Merchants are the same only if their ids are exactly the same text.
+- Optional lookups share first calls with the rest, and so does a lookup that nothing uses.
+- A layout is accepted even if its times leave a lookup no chance.
+- A key that several cards need takes the best of its places in the order of retries. If a high slot
+  could do without it and a low one requires it, that's the low slot's place among required keys.
+- An optional field that has lost one of its parts for good makes no key needed.
+- When a service's last retry is sent, its other failed keys fail at once. Their cards get no more
+  retries from any service, even for keys that qualified at the same moment.
+- First calls that are ready to go are sent ahead of that moment's retries.
 - A full batch is sent at once, and no batch waits for more than half of the time that's left.
 - Calls that are still open when the last slot is sent are abandoned.
 - An answer that's due in time is used, however late a busy or paused machine settles its slot. So
   is a late one that has arrived by then.
 - A slow reader delays the output, but not the lookups or the choices. `at_ms` is when a slot was
   settled.
-- The trace says that a lookup "didn't arrive in time" only if its `sent_ms` is before its slot's
-  `at_ms`. Otherwise it "wasn't asked for in time".
+- The trace says that a lookup "didn't arrive in time" only if its first call's `sent_ms` is before
+  its slot's `at_ms`. Otherwise it "wasn't asked for in time".
 - `started_ms` is when a card first wanted a lookup. It's absent if the card never did.
 - Input is refused before any slot is sent if it has an unknown member or service, a repeated name,
   a blank template, or an `optional_by_ms` or `start_by_ms` that's after the deadline.
