@@ -1,4 +1,4 @@
-// assemble LAYOUT SERVICES
+// assemble [--no-times] LAYOUT SERVICES
 //
 // Builds one home screen, and prints each slot as soon as it's settled, followed by a trace.
 import cli
@@ -14,6 +14,7 @@ import ./worker
 data Options {
   layout: cli.File,    // the slots and their ranked cards, in JSON
   services: cli.File,  // the stand-in services and their records, in JSON
+  no_times: Bool,      // leave the times out, so that two runs can be compared
 }
 
 Options is cli.Cli { layout as "LAYOUT", services as "SERVICES" }
@@ -37,7 +38,7 @@ fn run(options: Options) {
 
   assembly = Assembly(wanted, stand_ins.batch_limits())
   with Services = stand_ins {
-    worker.run(assembly, text => io.write_stdout(text)) catch e {
+    worker.run(assembly, text => io.write_stdout(text), shows_times: not options.no_times) catch e {
       fail Failure.lost_output("the output is incomplete: {e}")
     }
   }

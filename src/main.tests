@@ -91,6 +91,25 @@ test "a pause over the deadline loses no answer that came in time" with scenario
   })
 }
 
+fn without_number(line: Str, name: Str) -> Text {
+  (before, some(after)) = line.cut_text(",\"{name}\":") else return line
+  before + after[after.skip(0, ascii_set("0123456789"))..]
+}
+
+test "--no-times leaves out the times, and changes nothing else" with scenarios {
+  with_examples(() => {
+    var expected = run_command("layout bad").stdout.lines().map(line => Text(line))
+    for edit line in expected {
+      for name in ["at_ms", "started_ms", "sent_ms", "ended_ms"] {
+        line = without_number(line, name)
+      }
+    }
+
+    expect run_command("--no-times layout bad")
+      == CommandResult { stdout: expected.join("\n") + "\n" }
+  })
+}
+
 test "a layout with no slots has only totals" with scenarios {
   with_examples(() => {
     totals = `{"type":"done","slots":0,"empty_slots":0,"calls":0,"keys":0}`

@@ -34,7 +34,17 @@ pub data CallLine {
 
 pub data DoneLine { slots: Int, empty_slots: Int, calls: Int, keys: Int }
 
-pub fn Line.printed(self) -> Text { json.encode(self) + "\n" }
+pub fn Line.printed(self, shows_times: Bool = true) -> Text {
+  object = json.encode(self)
+  (if shows_times { object } else { without_times(object) }) + "\n"
+}
+
+// Only the line's own members are removed, since a card may have a field with one of these names.
+fn without_times(object: Str) -> Text {
+  var members = json.try_decode<Map<Text, json.RawJson>>(object) else panic("a line is an object")
+  members.retain((name, _) => name is not "at_ms" | "started_ms" | "sent_ms" | "ended_ms")
+  json.encode(members)
+}
 
 pub fn slot_line(slot: Slot, choice: Choice) -> Line {
   // The line shows the winner, with all of its content and nothing else.

@@ -105,3 +105,9 @@ test "the trace ends with every call and the totals" {
     `{"type":"done","slots":3,"empty_slots":1,"calls":4,"keys":5}`,
   ]
 }
+
+test "without times, a card keeps a field that's named like one" {
+  fields: Map<Text, Text> = Map.of_pairs([("at_ms", "\"é\"\n"), ("sent_ms", "5")])
+  line = Line.slot(SlotLine { slot: "at_ms", at_ms: 7, card: "a", fields })
+  expect line.printed(shows_times: false) == line.printed().replace(`"at_ms":7,`, "")
+}

@@ -27,7 +27,7 @@ fn arrivals(take request: queue.Request<Arrival>) -> queue.Response<Arrival> {
 fn outbox(take request: queue.Request<Text>) -> queue.Response<Text> { Outbox.handle(request) }
 
 // Passes each slot's line to `write` as soon as it's settled, and then the trace.
-pub fn run<E>(take assembly: Assembly, write: fn(Str) fails E) {
+pub fn run<E>(take assembly: Assembly, write: fn(Str) fails E, shows_times: Bool = true) {
   with Jobs = Queue<Job>.new(unbounded),
       Arrivals = Queue<Arrival>.new(unbounded),
       Outbox = Queue<Text>.new(unbounded) {
@@ -37,24 +37,24 @@ pub fn run<E>(take assembly: Assembly, write: fn(Str) fails E) {
       },
       () => {
         // The calls that are still open when the screen is finished are abandoned.
-        tasks.cancel_when(() => coordinate(assembly), make_calls)
+        tasks.cancel_when(() => coordinate(assembly, shows_times), make_calls)
         queue.close(outbox)
       },
     )
   }
 }
 
-fn coordinate(take assembly: Assembly) {
+fn coordinate(take assembly: Assembly, shows_times: Bool) {
   start = Clock.monotonic()
   var now = 0s
-  while step(edit assembly, now) is some(wake_at) {
+  while step(edit assembly, now, shows_times) is some(wake_at) {
     now = wait_for_replies(assembly.screen.layout, start, wake_at)
     if tasks.is_canceled() { return }  // The output was lost, and `run` fails with the reason.
 
     for arrival in queue.drain(arrivals) { assembly.receive(arrival.number, arrival.reply, now) }
   }
 
-  enqueue(outbox, report.closing_trace(assembly).map(line => line.printed()).join(""))
+  enqueue(outbox, report.closing_trace(assembly).map(line => line.printed(shows_times)).join(""))
 }
 
 // Waits until there's a reply or `wake_at` comes, and returns the time.
@@ -77,7 +77,7 @@ fn wait_for_replies(layout: Layout, start: MonotonicTime, wake_at: Duration) -> 
 }
 
 // Advances the assembly, and hands its new slots and calls to the other tasks.
-fn step(edit assembly: Assembly, now: Duration) -> Duration? {
+fn step(edit assembly: Assembly, now: Duration, shows_times: Bool) -> Duration? {
   // The assembly is told the time that was given, and says when to wake.
   claim before Assembly.advance(_, time) { time == now }
   claim last Assembly.advance returned time and time == result
@@ -103,8 +103,8 @@ fn step(edit assembly: Assembly, now: Duration) -> Duration? {
     }
   }
 
-  claim before report.Line.printed(line) {
-    last report.slot_line returned made and identical(made, line)
+  claim before report.Line.printed(line, has_times) {
+    last report.slot_line returned made and identical(made, line) and has_times == shows_times
   }
 
   claim before enqueue<Text>(_, text) {
@@ -121,7 +121,7 @@ fn step(edit assembly: Assembly, now: Duration) -> Duration? {
   for position in first_slot..screen.sent.size {
     enqueue(
       outbox,
-      report.slot_line(screen.layout.slots[position], screen.sent[position]).printed(),
+      report.slot_line(screen.layout.slots[position], screen.sent[position]).printed(shows_times),
     )
   }
 
