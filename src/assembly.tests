@@ -1,3 +1,4 @@
+import ./batches { Call }
 import ./samples { layout_of, plain_card, shop_card }
 
 fn shops(keys: [Str]) -> Reply {
@@ -7,9 +8,10 @@ fn shops(keys: [Str]) -> Reply {
 test "slots share a call, and a key that two of them want is asked once" {
   layout = layout_of([[shop_card("a")], [shop_card("b")], [shop_card("a"), plain_card]])
   var assembly = Assembly(layout, Map())
-  expect assembly.advance(0ms) == 5ms and assembly.calls.is_empty()
+  expect assembly.advance(0ms) == 5ms and assembly.ledger.calls.is_empty()
   expect assembly.advance(5ms) == 200ms
-  expect assembly.calls.map(record => record.call) == [Call { service: "shops", keys: ["a", "b"] }]
+  expect assembly.ledger.calls.map(record => record.call)
+    == [Call { service: "shops", keys: ["a", "b"] }]
 
   assembly.receive(0, shops(["a", "b"]), 30ms)
   expect assembly.advance(30ms) is none
@@ -20,9 +22,9 @@ test "a batch waits for the whole of the layout's window" {
   window = each(2ms, 60ms)
   var assembly = Assembly(Layout { ..layout_of([[shop_card("a")]]), batch_window: window }, Map())
   expect assembly.advance(0ms) == window
-  expect assembly.advance(window - 1us) == window and assembly.calls.is_empty()
+  expect assembly.advance(window - 1us) == window and assembly.ledger.calls.is_empty()
   _ = assembly.advance(window)
-  expect assembly.calls.size == 1
+  expect assembly.ledger.calls.size == 1
 }
 
 test "with no replies, it wakes for each fallback and finishes at the deadline" {

@@ -1,9 +1,10 @@
 // What the program prints: a line of JSON for each slot, and then the lines of the trace.
 import json { Json }
-import ./assembly { Assembly, CallRecord }
+import ./assembly { Assembly }
 import ./cards { Content, Lack }
 import ./fallbacks { CardId }
 import ./layout { Layout, Slot }
+import ./ledger { CallRecord }
 import ./lookups { Query }
 import ./screen { Choice, Drop, Screen }
 
@@ -76,22 +77,22 @@ pub fn closing_trace(assembly: Assembly) -> List<Line> {
 
   // Each card and each call has one line, in order, which tells the truth about it.
   spec slots = assembly.screen.layout.slots
-  claim result.size == card_count(slots) + assembly.calls.size + 1
+  claim result.size == card_count(slots) + assembly.ledger.calls.size + 1
   claim every position, slot in slots {
     every rank in 0..slot.cards.size {
       result.get(card_count(slots[..position]) + rank) is some(:card(line))
-        and explains(line, assembly.screen, position, rank, send_times(assembly.calls))
+        and explains(line, assembly.screen, position, rank, send_times(assembly.ledger.calls))
     }
   }
 
-  claim every number, record in assembly.calls {
+  claim every number, record in assembly.ledger.calls {
     result.get(card_count(slots) + number) is some(:call(line)) and describes(line, record)
   }
 
   claim result.last() is some(:done(_))
 
   layout = assembly.screen.layout
-  times = send_times(assembly.calls)
+  times = send_times(assembly.ledger.calls)
   var lines = List<Line>()
   for position, slot in layout.slots {
     for rank, card in slot.cards {
@@ -101,12 +102,12 @@ pub fn closing_trace(assembly: Assembly) -> List<Line> {
     }
   }
 
-  for record in assembly.calls { lines.push(call_line(record)) }
+  for record in assembly.ledger.calls { lines.push(call_line(record)) }
   lines.push(:done(DoneLine {
     slots: layout.slots.size,
     empty_slots: assembly.screen.sent.count(choice => choice.shown is none),
-    calls: assembly.calls.size,
-    keys: assembly.calls.sum(record => record.call.keys.size),
+    calls: assembly.ledger.calls.size,
+    keys: assembly.ledger.calls.sum(record => record.call.keys.size),
   }))
 
   lines

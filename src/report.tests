@@ -10,7 +10,7 @@ fn assemble(slots: List<List<Text>>) -> Assembly {
 
   var now = 0ms
   while assembly.advance(now) is some(wake_at) {
-    open = assembly.calls.find_where(record => {
+    open = assembly.ledger.calls.find_where(record => {
       record.call.service == "shops" and record.outcome is :unanswered
     })
 

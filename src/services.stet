@@ -1,9 +1,9 @@
 // The services that cards get their data from, and stand-ins for them.
 import json { Json }
 import tasks
-import ./assembly { Reply }
 import ./batches { BatchLimit }
 import ./layout { Milliseconds }
+import ./ledger { Reply }
 import ./lookups { Record }
 
 pub port Services {

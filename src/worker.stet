@@ -2,9 +2,10 @@
 // another writes the output, so that neither a slow service nor a slow reader holds up the rest.
 import queue { Queue }
 import tasks
-import ./assembly { Assembly, Reply }
+import ./assembly { Assembly }
 import ./batches { Call }
 import ./layout { Layout }
+import ./ledger { Reply }
 import ./report
 import ./services { Services }
 
@@ -90,11 +91,11 @@ fn step(edit assembly: Assembly, now: Duration, shows_times: Bool) -> Duration? 
   }
 
   claim before enqueue<Job>(_, job) {
-    job.number == (old assembly).calls.size + enqueue<Job>.calls.size
+    job.number == (old assembly).ledger.calls.size + enqueue<Job>.calls.size
   }
 
   claim enqueue<Text>.calls.size == assembly.screen.sent.size - (old assembly).screen.sent.size
-  claim enqueue<Job>.calls.size == assembly.calls.size - (old assembly).calls.size
+  claim enqueue<Job>.calls.size == assembly.ledger.calls.size - (old assembly).ledger.calls.size
 
   // What's handed on is that slot's own line, and that call's own service and keys.
   claim every report.slot_line(slot, choice) returned _ {
@@ -111,10 +112,12 @@ fn step(edit assembly: Assembly, now: Duration, shows_times: Bool) -> Duration? 
     last report.Line.printed returned printed and text == printed
   }
 
-  claim every enqueue<Job>(_, job) returned _ { assembly.calls.get(job.number)?.call == job.call }
+  claim every enqueue<Job>(_, job) returned _ {
+    assembly.ledger.calls.get(job.number)?.call == job.call
+  }
 
   first_slot = assembly.screen.sent.size
-  first_call = assembly.calls.size
+  first_call = assembly.ledger.calls.size
   wake_at = assembly.advance(now)
 
   screen = assembly.screen
@@ -125,8 +128,8 @@ fn step(edit assembly: Assembly, now: Duration, shows_times: Bool) -> Duration? 
     )
   }
 
-  for number in first_call..assembly.calls.size {
-    enqueue(jobs, Job { number, call: assembly.calls[number].call })
+  for number in first_call..assembly.ledger.calls.size {
+    enqueue(jobs, Job { number, call: assembly.ledger.calls[number].call })
   }
 
   wake_at
