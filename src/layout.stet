@@ -5,10 +5,18 @@ import ./templates { Template, refers_within }
 
 pub data Layout {
   deadline: Duration,
-  optional_by: Duration,   // From then on, no card waits for an optional field.
-  batch_window: Duration,  // How long a lookup may wait for others to join it.
+  optional_by: Duration,          // From then on, no card waits for an optional field.
+  batch_window: Duration,         // How long a lookup may wait for others to join it.
+  retry: Map<Text, RetryPolicy>,  // A service that isn't here gets no retries.
   slots: List<Slot>,
 } where optional_by <= deadline
+
+pub data RetryPolicy {
+  after: Duration,  // How long a first call may stay open before its keys are due for a retry.
+  max_calls: CallCount,
+}
+
+pub type CallCount = Int where it >= 0
 
 pub data Slot { name: Text, cards: List<Card> }
 
@@ -53,8 +61,11 @@ data LayoutJson is Json {
   deadline_ms: Milliseconds,
   optional_by_ms: Milliseconds? = none,
   batch_window_ms: Milliseconds = 5,
+  retry: Map<Text, RetryJson> = Map(),
   slots: List<SlotJson>,
 }
+
+data RetryJson { after_ms: Int, max_calls: CallCount }
 
 data SlotJson { name: Name, cards: List<CardJson> }
 
@@ -80,10 +91,30 @@ pub fn read(source: [u8], services: Set<Text>) -> Layout {
     optional_by: time_within(given.optional_by_ms, deadline, "optional_by_ms")
       else deadline - deadline / 4,
     batch_window: Duration.from_ms(given.batch_window_ms),
+    retry: read_retry(given.retry, given.deadline_ms, services),
     slots: given.slots.map(slot => {
       read_slot(slot, deadline, services) catch e { fail e.inside("slot", slot.name) }
     }),
   }
+}
+
+fn read_retry(
+  given: Map<Text, RetryJson>,
+  deadline_ms: Milliseconds,
+  services: Set<Text>,
+) -> Map<Text, RetryPolicy> {
+  var policies = Map<Text, RetryPolicy>()
+  for service, policy in given {
+    refuse_unknown(service, services) catch e { fail e.inside("retry", service) }
+    if not (1 <= policy.after_ms <= deadline_ms) {
+      fail Invalid { message: "after_ms must be from 1 to the deadline" }.inside("retry", service)
+    }
+
+    after = Duration.from_ms(policy.after_ms)
+    policies[service] = RetryPolicy { after, max_calls: policy.max_calls }
+  }
+
+  policies
 }
 
 fn read_slot(given: SlotJson, deadline: Duration, services: Set<Text>) -> Slot {
@@ -119,10 +150,7 @@ fn read_card(given: CardJson, start_by: Duration, services: Set<Text>) -> Card {
 
   var lookups = List<Lookup>()
   for position, lookup in given.lookups {
-    if not services.has(lookup.service) {
-      fail Invalid { message: "there's no service named \"{lookup.service}\"" }
-    }
-
+    refuse_unknown(lookup.service, services)
     key = read_template(lookup.key, names[..position], "the key of \"{lookup.name}\"")
     lookups.push(Lookup { service: lookup.service, key })
   }
@@ -156,6 +184,12 @@ fn time_within(given: Milliseconds?, deadline: Duration, setting: Str) -> Durati
   time = Duration.from_ms(try given)
   if time > deadline { fail Invalid { message: "{setting} is after the deadline" } }
   time
+}
+
+fn refuse_unknown(service: Str, services: Set<Text>) {
+  if not services.has(service) {
+    fail Invalid { message: "there's no service named \"{service}\"" }
+  }
 }
 
 fn refuse_repeats(names: [Text], plural: Str) {

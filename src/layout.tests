@@ -38,6 +38,38 @@ test "a layout may set its own window, and its wait for optional fields up to th
   expect read_text(too_late) fails Invalid { message: "optional_by_ms is after the deadline" }
 }
 
+fn read_retry_text(retry: Str) -> Map<Text, RetryPolicy> {
+  read_text(`{"deadline_ms": 9, "slots": [], "retry": ` + retry + `}`).retry
+}
+
+test "a retry may come from 1 ms to the deadline, and its budget may be 0" {
+  (after_ms, max_calls) = (each(1, 9), each(0, Int.max_value()))
+  expect read_retry_text("\{\"shops\": \{\"after_ms\": {after_ms}, \"max_calls\": {max_calls}}}")
+    == Map.of_pairs([("shops", RetryPolicy { after: Duration.from_ms(after_ms), max_calls })])
+}
+
+test "any other retry is refused" {
+  expect read_retry_text(
+    "\{\"shops\": \{\"after_ms\": {each(-1, 0, 10)}, \"max_calls\": 1}}"
+  ) fails Invalid { message: `retry "shops": after_ms must be from 1 to the deadline` }
+  expect read_retry_text(`{"maps": {"after_ms": 1, "max_calls": 1}}`) fails Invalid {
+    message: `retry "maps": there's no service named "maps"`,
+  }
+
+  misshapen = each(
+    `{"shops": {"after_ms": 1}}`,
+    `{"shops": {"max_calls": 1}}`,
+    `{"shops": {"after_ms": 1.5, "max_calls": 1}}`,
+    `{"shops": {"after_ms": 1, "max_calls": -1}}`,
+    `{"shops": {"after_ms": 1, "max_calls": 1, "jitter": 1}}`,
+    `{"shops": {"after_ms": 1, "max_calls": 1}, "shops": {"after_ms": 2, "max_calls": 1}}`,
+    `{"shops": null}`,
+    `null`,
+    `[]`,
+  )
+  expect read_retry_text(misshapen) fails json.Error { .. }
+}
+
 test "a key may refer only to earlier lookups" {
   expect complaint(`
     "required": {"t": "{y.name}"}, "lookups": [
