@@ -6,9 +6,12 @@ import ./layout { Milliseconds }
 import ./ledger { Reply }
 import ./lookups { Record }
 
+// Whether a call is the first or the second to hold its keys. No call mixes the two.
+pub type Attempt = first | second
+
 pub port Services {
   // Only the caller's deadline limits the wait.
-  fetch(service: Str, keys: [Text]) readonly within forever -> Reply
+  fetch(service: Str, keys: [Text], attempt: Attempt) readonly within forever -> Reply
 }
 
 data StandIn is Json {
@@ -16,8 +19,14 @@ data StandIn is Json {
   max_batch: BatchLimit? = none,
   down: Bool = false,                          // Every call fails, after its usual time.
   slow_keys: Map<Text, Milliseconds> = Map(),  // A call takes as long as its slowest key.
+  tries: Map<Text, Tries> = Map(),             // How the first and second calls that hold a key go.
   records: Map<Text, Record> = Map(),
 }
+
+type Tries = List<Try> where it.size <= 2, "can't have more than two entries"
+data Try { slow_ms: Milliseconds = 0, is_failure: Bool = false }
+
+Try is Json { is_failure as "fails" }
 
 pub type StandIns { by_name: Map<Text, StandIn> }
 
@@ -32,24 +41,30 @@ pub fn StandIns.batch_limits(self) -> Map<Text, BatchLimit> {
 }
 
 pub StandIns is Services {
-  fn fetch(self, service: Str, keys: [Text]) -> Services.fetch {
+  fn fetch(self, service: Str, keys: [Text], attempt: Attempt) -> Services.fetch {
     stand_in = @by_name.get(service) else panic("a layout names only the services that exist")
-    if tasks.sleep(stand_in.latency(keys)) is not :woke { return :canceled }
-    :ok(stand_in.reply(keys))
+    tries = keys.filter_map(key => stand_in.try_for(key, attempt))
+    if tasks.sleep(stand_in.latency(keys, tries)) is not :woke { return :canceled }
+    :ok(stand_in.reply(keys, tries))
   }
 }
 
-fn StandIn.latency(self, keys: [Text]) -> Duration {
+fn StandIn.try_for(self, key: Str, attempt: Attempt) -> Try? {
+  (try @tries.get(key)).get(Int(attempt))
+}
+
+fn StandIn.latency(self, keys: [Text], tries: [Try]) -> Duration {
   var slowest = @latency_ms
   for key in keys {
     if @slow_keys.get(key) is some(latency) { slowest = max(slowest, latency) }
   }
 
+  for entry in tries { slowest = max(slowest, entry.slow_ms) }
   Duration.from_ms(slowest)
 }
 
-fn StandIn.reply(self, keys: [Text]) -> Reply {
+fn StandIn.reply(self, keys: [Text], tries: [Try]) -> Reply {
   is_too_large = @max_batch is some(limit) and keys.size > limit
-  if @down or is_too_large { return :failed }
+  if @down or is_too_large or tries.any(entry => entry.is_failure) { return :failed }
   :answered(Map.of_pairs(keys.filter_map(key => (key, try @records.get(key)))))
 }

@@ -3,15 +3,18 @@ import sim
 const stand_ins = `
   {"shops": {"latency_ms": 40, "max_batch": 2, "slow_keys": {"b": 90},
              "records": {"a": {"name": "Pho 9"}}},
-   "orders": {"latency_ms": 10, "down": true}}
+   "orders": {"latency_ms": 10, "down": true, "tries": {"b": [{"fails": false}]}},
+   "picks": {"latency_ms": 40, "slow_keys": {"b": 90},
+             "tries": {"a": [{"slow_ms": 60}, {"fails": true}], "b": [{}, {"slow_ms": 10}],
+                       "c": [{"slow_ms": 600, "fails": true}], "d": []}}}
   `
 
 // Returns the reply to one call, and how long it took.
-fn timed_fetch(service: Str, keys: List<Text>) -> (Reply, Duration) {
+fn timed_fetch(service: Str, keys: List<Text>, attempt: Attempt = :first) -> (Reply, Duration) {
   sim.set_max_delay(0ms)
   with Services = read_stand_ins(stand_ins) {
     start = Clock.monotonic()
-    :ok(reply) = Services.fetch(service, keys) else panic("nothing interrupts the call")
+    :ok(reply) = Services.fetch(service, keys, attempt) else panic("nothing interrupts the call")
     (reply, Clock.monotonic() - start)
   }
 }
@@ -31,4 +34,30 @@ test "a call fails if the service is down, or is given too many keys" {
 
 test "a batch limit of 0 is refused" {
   expect read_stand_ins(`{"s": {"latency_ms": 1, "max_batch": 0}}`) fails json.Error { .. }
+}
+
+fn try_picks(keys: List<Text>, attempt: Attempt) -> Text {
+  (reply, time) = timed_fetch("picks", keys, attempt)
+  if reply is :failed { "fails in {time}" } else { "answers in {time}" }
+}
+
+test try_picks {
+  ["a"], :first           => "answers in 60ms"
+  ["a"], :second          => "fails in 40ms"
+  ["a", "b"], :first      => "answers in 90ms"
+  ["b"], :second          => "answers in 90ms"
+  ["a", "c", "b"], :first => "fails in 600ms"
+  ["c"], :second          => "answers in 40ms"
+  ["d"], :first           => "answers in 40ms"
+}
+
+test "a service that's down fails every try" {
+  expect timed_fetch("orders", ["b"], each(Attempt.all)) == (:failed, 10ms)
+}
+
+test "a third try, a negative time or an unknown member is refused" {
+  tries = each(`[{}, {}, {}]`, `[{"slow_ms": -1}]`, `[{"is_failure": true}]`)
+  expect read_stand_ins(
+    `{"s": {"latency_ms": 1, "tries": {"a": ` + tries + `}}}`
+  ) fails json.Error { .. }
 }

@@ -140,7 +140,7 @@ fn make_calls() {
     max_tasks: tasks.unlimited,
     () => queue.pop(jobs),
     job => {
-      reply: Reply = match Services.fetch(job.call.service, job.call.keys) {
+      reply: Reply = match Services.fetch(job.call.service, job.call.keys, :first) {
         :ok(answer) => answer
         :timed_out | :malformed => :failed
         :canceled => return
