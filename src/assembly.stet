@@ -35,7 +35,8 @@ pub fn Assembly.new(take layout: Layout, take limits: Map<Text, BatchLimit>) -> 
   claim result.screen.sent.is_empty() and result.ledger.calls.is_empty()
 
   batcher = Batcher(layout.batch_window, layout.deadline, limits)
-  Assembly { screen: Screen(layout), ledger: Ledger(), batcher }
+  ledger = Ledger(layout.retry, layout.deadline)
+  Assembly { screen: Screen(layout), ledger, batcher }
 }
 
 // Adds the slots that are settled to `screen.sent`, and the calls that are due to `calls`. Returns
@@ -49,7 +50,10 @@ pub fn Assembly.advance(edit self, now: Duration) -> Duration? {
 
   // Each new slot is settled fairly, by the answers so far and the time that was given, and the
   // next one is held back only for a card that may still get its data.
-  claim identical(@ledger.answers, old @ledger.answers)
+  claim every query, answer in @ledger.answers {
+    (old @ledger).answers.has(query) or answer is :call_failed
+  }
+
   claim every position in old @screen.sent.size..@screen.sent.size {
     @screen.is_fair_at(position, @ledger.answers, now)
   }
@@ -72,6 +76,7 @@ pub fn Assembly.advance(edit self, now: Duration) -> Duration? {
   // No lookup waits in a batch for more than the window, or for over half of its time.
   claim @batcher.keeps_time(old @batcher, now)
 
+  @ledger.give_up(now)
   @screen.send_settled(@ledger.answers, now)
   if @screen.is_finished() { return none }
 
