@@ -1,10 +1,11 @@
 // The whole state of one screen's assembly. It's told the time and the replies, and says what to do
 // next, so it never waits itself.
 import ./batches { BatchLimit, Batcher }
-import ./fallbacks { CardId }
+import ./fallbacks { CardId, Plan }
 import ./layout { Layout }
 import ./ledger { Ledger, Reply }
 import ./lookups { Query }
+import ./retries
 import ./screen { Screen, begins_with }
 
 pub type Assembly {
@@ -39,8 +40,9 @@ pub fn Assembly.new(take layout: Layout, take limits: Map<Text, BatchLimit>) -> 
   Assembly { screen: Screen(layout), ledger, batcher }
 }
 
-// Adds the slots that are settled to `screen.sent`, and the calls that are due to `calls`. Returns
-// when to advance again if no reply comes first, or none once the screen is finished.
+// Adds the slots that are settled to `screen.sent`, and the calls that are due to `ledger.calls`.
+// Returns when to advance again if no reply comes first, or none once the screen is finished. That
+// time is `now` if a service's last retry has just left other keys without hope.
 pub fn Assembly.advance(edit self, now: Duration) -> Duration? {
   // Nobody waits past the deadline.
   claim (result is none) == @screen.is_finished()
@@ -68,7 +70,7 @@ pub fn Assembly.advance(edit self, now: Duration) -> Duration? {
   }
 
   claim if result is some(wake_at) {
-    wake_at > now
+    (wake_at > now or (wake_at == now and @ledger.calls.size > (old @ledger).calls.size))
       and @batcher.has_none_due(wake_at - 1us)
       and (now >= @screen.layout.optional_by or wake_at <= @screen.layout.optional_by)
   }
@@ -98,12 +100,29 @@ pub fn Assembly.advance(edit self, now: Duration) -> Duration? {
   }
 
   for call in @batcher.take_due(now) { @ledger.send(call, now) }
+  if not send_retries(edit @ledger, @screen.layout, plan, now) { return now }
 
   var wake_at = @screen.layout.deadline
   if now < @screen.layout.optional_by { wake_at = min(wake_at, @screen.layout.optional_by) }
   if plan.next_start is some(time) { wake_at = min(wake_at, time) }
   if @batcher.next_due() is some(time) { wake_at = min(wake_at, time) }
+  if @ledger.next_due(now) is some(time) { wake_at = min(wake_at, time) }
   wake_at
+}
+
+// Retries the keys that are both due and needed. Returns false if it stopped because some keys have
+// lost their last chance, since that changes which cards are worth a retry.
+fn send_retries(edit ledger: Ledger, layout: Layout, plan: Plan, now: Duration) -> Bool {
+  if not ledger.has_due_call(now) { return true }
+
+  needed = retries.needed(layout, plan, ledger.answers, now)
+  for query in needed {
+    if not ledger.retry(query, now) { continue }
+    was_last = ledger.usable_policy(query.service, now) is none
+    if was_last and not ledger.hopeless(now).is_empty() { return false }
+  }
+
+  true
 }
 
 pub fn Assembly.receive(edit self, call_number: Size, reply: Reply, now: Duration) {

@@ -1,4 +1,5 @@
 import ./batches { Call }
+import ./layout { RetryPolicy }
 import ./samples { layout_of, plain_card, shop_card }
 
 fn shops(keys: [Str]) -> Reply {
@@ -54,4 +55,55 @@ test "a record that wasn't asked for is ignored" {
   _ = assembly.advance(5ms)
   assembly.receive(0, shops(["b"]), 20ms)
   expect assembly.advance(20ms) is not none and assembly.screen.sent.is_empty()
+}
+
+// Each service's calls are late after 60 ms. The first ones have just been sent, at 5 ms.
+fn retrying(slots: List<List<Text>>, max_calls: Size) -> Assembly {
+  policy = RetryPolicy { after: 60ms, max_calls }
+  retry: Map<Text, RetryPolicy> = Map.of_pairs([("shops", policy), ("orders", policy)])
+  var assembly = Assembly(Layout { ..layout_of(slots), retry }, Map())
+  _ = assembly.advance(0ms)
+  expect assembly.advance(5ms) == 65ms
+  assembly
+}
+
+fn Assembly.retried(self) -> List<Text> {
+  @ledger.calls.filter(record => record.retry_of is not none).flat_map(record => record.call.keys)
+}
+
+test "a late call's keys are retried from the top down, as far as the budget goes" {
+  var assembly = retrying([[shop_card("a")], [shop_card("b")], [shop_card("c")]], max_calls: 2)
+  expect assembly.advance(65ms - 1us) == 65ms and assembly.retried().is_empty()
+  expect assembly.advance(65ms) == 300ms and assembly.retried() == ["a", "b"]
+}
+
+test "a card keeps its turn while its retry is open" {
+  var assembly = retrying([[shop_card("a"), shop_card("b")]], max_calls: 1)
+  assembly.receive(0, :failed, 20ms)
+  expect assembly.advance(20ms) == 200ms and assembly.retried() == ["a"]
+  expect assembly.started.size == 1
+
+  assembly.receive(1, shops(["a"]), 30ms)
+  expect assembly.advance(30ms) is none and assembly.screen.sent[0].dropped.is_empty()
+}
+
+test "a call that fails at the deadline isn't retried, and its card has failed" {
+  var assembly = retrying([[shop_card("a")]], max_calls: 1)
+  assembly.receive(0, :failed, 400ms)
+  expect assembly.advance(400ms) is none and assembly.retried().is_empty()
+  expect assembly.screen.sent[0].dropped is [:failed(_)]
+}
+
+test "a card that misses a service's last retry falls back at once, and gets no other" {
+  both = `
+    {"name": "both", "required": {"title": "{order.dish} from {shop.name}"},
+     "lookups": [{"name": "shop", "service": "shops", "key": "b"},
+                 {"name": "order", "service": "orders", "key": "bob"}]}
+    `
+  var assembly =
+    retrying([[shop_card("a")], [both, shop_card("c")], [samples.reorder_card]], max_calls: 1)
+  assembly.receive(0, :failed, 65ms)
+  expect assembly.advance(65ms) == 65ms
+  expect assembly.advance(65ms) == 70ms and assembly.retried() == ["a", "ann"]
+  expect assembly.started.get(CardId { slot: 1, rank: 1 }) == 65ms
 }

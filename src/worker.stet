@@ -7,9 +7,9 @@ import ./batches { Call }
 import ./layout { Layout }
 import ./ledger { Reply }
 import ./report
-import ./services { Services }
+import ./services { Attempt, Services }
 
-data Job { number: Size, call: Call }
+data Job { number: Size, call: Call, attempt: Attempt }
 data Arrival { number: Size, reply: Reply }
 
 // The layout limits how much can be in these queues, so nobody ever waits for room.
@@ -113,7 +113,9 @@ fn step(edit assembly: Assembly, now: Duration, shows_times: Bool) -> Duration? 
   }
 
   claim every enqueue<Job>(_, job) returned _ {
-    assembly.ledger.calls.get(job.number)?.call == job.call
+    assembly.ledger.calls.get(job.number) is some(record)
+      and record.call == job.call
+      and (record.retry_of is none) == (job.attempt is :first)
   }
 
   first_slot = assembly.screen.sent.size
@@ -129,7 +131,9 @@ fn step(edit assembly: Assembly, now: Duration, shows_times: Bool) -> Duration? 
   }
 
   for number in first_call..assembly.ledger.calls.size {
-    enqueue(jobs, Job { number, call: assembly.ledger.calls[number].call })
+    record = assembly.ledger.calls[number]
+    attempt: Attempt = if record.retry_of is none { :first } else { :second }
+    enqueue(jobs, Job { number, call: record.call, attempt })
   }
 
   wake_at
@@ -140,7 +144,7 @@ fn make_calls() {
     max_tasks: tasks.unlimited,
     () => queue.pop(jobs),
     job => {
-      reply: Reply = match Services.fetch(job.call.service, job.call.keys, :first) {
+      reply: Reply = match Services.fetch(job.call.service, job.call.keys, job.attempt) {
         :ok(answer) => answer
         :timed_out | :malformed => :failed
         :canceled => return
