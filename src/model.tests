@@ -226,6 +226,7 @@ fn World.check(self, output: Output) {
       empty_slots: output.slots.count(line => line.card is none),
       calls: output.calls.size,
       keys: asked.size,
+      retries: none,
     },
   ]
 

@@ -31,9 +31,10 @@ pub data CallLine {
   sent_ms: Int,
   outcome: CallOutcome,
   ended_ms: Int?,
+  retry_of: Int?,  // The place of the key's first call among these lines, from 1.
 }
 
-pub data DoneLine { slots: Int, empty_slots: Int, calls: Int, keys: Int }
+pub data DoneLine { slots: Int, empty_slots: Int, calls: Int, keys: Int, retries: Int? }
 
 pub fn Line.printed(self, shows_times: Bool = true) -> Text {
   object = json.encode(self)
@@ -103,21 +104,25 @@ pub fn closing_trace(assembly: Assembly) -> List<Line> {
   }
 
   for record in assembly.ledger.calls { lines.push(call_line(record)) }
+  retries = assembly.ledger.calls.count(record => record.retry_of is not none)
   lines.push(:done(DoneLine {
     slots: layout.slots.size,
     empty_slots: assembly.screen.sent.count(choice => choice.shown is none),
     calls: assembly.ledger.calls.size,
     keys: assembly.ledger.calls.sum(record => record.call.keys.size),
+    retries: if retries > 0 { retries } else { none },
   }))
 
   lines
 }
 
+// When each key was first asked for.
 type SendTimes = Map<Query, Duration>
 
 fn send_times(calls: [CallRecord]) -> SendTimes {
   var times = SendTimes()
   for record in calls {
+    if record.retry_of is not none { continue }
     service = record.call.service
     for key in record.call.keys { times[Query { service, key }] = record.sent_at }
   }
@@ -194,6 +199,7 @@ fn call_line(record: CallRecord) -> Line {
     sent_ms: record.sent_at.ms(),
     outcome,
     ended_ms,
+    retry_of: record.retry_of.map(number => number + 1),
   })
 }
 
@@ -234,6 +240,11 @@ spec fn describes(line: CallLine, record: CallRecord) -> Bool {
   line.service == record.call.service
     and line.keys == record.call.keys
     and line.sent_ms == record.sent_at.ms()
+    and (if record.retry_of is some(first) {
+      line.retry_of == first + 1
+    } else {
+      line.retry_of is none
+    })
     and match line.outcome {
       :answered => record.outcome is :answered(time) and line.ended_ms == time.ms()
       :failed => record.outcome is :failed(time) and line.ended_ms == time.ms()

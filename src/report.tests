@@ -1,3 +1,4 @@
+import ./layout { RetryPolicy }
 import ./samples { layout_of, plain_card, shop_card }
 
 // The shops a and b are the same merchant, c has no name, d doesn't exist, and orders never
@@ -82,12 +83,13 @@ test "a service isn't blamed for a lookup that was never sent" {
     == "s0 a out_of_time: no merchant: shops/a wasn't asked for in time"
 }
 
+const rated_card = `
+  {"name": "rated", "required": {}, "optional": {"stars": "{shop.stars}"},
+   "lookups": [{"name": "shop", "service": "shops", "key": "a"}]}
+  `
+
 test "a service isn't blamed for a lookup that was sent after its slot" {
-  rated = `
-    {"name": "rated", "required": {}, "optional": {"stars": "{shop.stars}"},
-     "lookups": [{"name": "shop", "service": "shops", "key": "a"}]}
-    `
-  layout = layout_of([[rated], [shop_card("a")]])
+  layout = layout_of([[rated_card], [shop_card("a")]])
   var assembly = Assembly(Layout { ..layout, optional_by: each(2ms, 5ms) }, Map()), now = 0ms
   while assembly.advance(now) is some(wake_at) { now = wake_at }
   expect explanations(assembly) == [
@@ -110,4 +112,17 @@ test "without times, a card keeps a field that's named like one" {
   fields: Map<Text, Text> = Map.of_pairs([("at_ms", "\"é\"\n"), ("sent_ms", "5")])
   line = Line.slot(SlotLine { slot: "at_ms", at_ms: 7, card: "a", fields })
   expect line.printed(shows_times: false) == line.printed().replace(`"at_ms":7,`, "")
+}
+
+test "a retry has its own line, and doesn't hide that the first call was sent in time" {
+  var layout = layout_of([[rated_card], [shop_card("a")]])
+  layout.retry["shops"] = RetryPolicy { after: 345ms, max_calls: 1 }
+  var assembly = Assembly(layout, Map()), now = 0ms
+  while assembly.advance(now) is some(wake_at) { now = wake_at }
+  expect explanations(assembly)[0]
+    == "s0 rated chosen: first choice; no stars: shops/a didn't arrive in time"
+  expect closing_trace(assembly)[3..].map(line => json.encode(line)) == [
+    `{"type":"call","service":"shops","keys":["a"],"sent_ms":350,"outcome":"abandoned","retry_of":1}`,
+    `{"type":"done","slots":2,"empty_slots":1,"calls":2,"keys":2,"retries":1}`,
+  ]
 }
