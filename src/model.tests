@@ -3,7 +3,9 @@
 import sim
 import ./batches { Call }
 import ./report { CallLine, CallOutcome, CardLine, DoneLine, Verdict }
-import ./worlds { Candidate, Output, Pause, Service, Source, World, crowded_world, deadline_ms }
+import ./worlds {
+  Candidate, Output, Pause, Service, Source, World, crowded_world, deadline_ms, retrying_world,
+}
 
 // How each query has ended, by a name such as "a/1". One that isn't here has had no reply.
 type Replies = Map<Text, CallOutcome>
@@ -161,14 +163,39 @@ fn World.service_of(self, call: CallLine) -> Service {
   @services[Int(source)]
 }
 
-fn add_reply(edit replies: Replies, call: CallLine) {
-  for key in call.keys { replies["{call.service}/{key}"] = call.outcome }
+fn World.fate_of(self, call: CallLine) -> (Int, CallOutcome) {
+  @service_of(call).fate(call.keys, is_retry: call.retry_of is not none)
 }
 
-fn replies_by(output: Output, now_ms: Int) -> Replies {
+fn queries_in(call: CallLine) -> List<Text> { call.keys.map(key => "{call.service}/{key}") }
+
+fn has_ended(call: CallLine, outcome: CallOutcome, now_ms: Int) -> Bool {
+  call.outcome == outcome and call.ended_ms is some(ms) and ms <= now_ms
+}
+
+// Whether a query whose first call was `first` could have a retry, after these calls.
+fn World.may_retry(self, query: Str, first: CallLine, calls: [CallLine], now_ms: Int) -> Bool {
+  retry = @service_of(first).retry else return false
+  retries = calls.filter(call => call.service == first.service and call.retry_of is not none)
+  now_ms < deadline_ms
+    and retries.size < retry.max_calls
+    and not retries.any(call => queries_in(call).has(query))
+}
+
+fn World.replies_by(self, calls: [CallLine], now_ms: Int) -> Replies {
+  sent = calls.filter(call => call.sent_ms <= now_ms)
   var replies = Replies()
-  for call in output.calls {
-    if call.ended_ms is some(ms) and ms <= now_ms { add_reply(edit replies, call) }
+  for first in sent.filter(call => call.retry_of is none) {
+    for key in first.keys {
+      query = "{first.service}/{key}"
+      own = sent.filter(call => call.service == first.service and call.keys.has(key))
+      if own.any(call => has_ended(call, :answered, now_ms)) {
+        replies[query] = :answered
+      } else if own.all(call => has_ended(call, :failed, now_ms))
+          and not @may_retry(query, first, sent, now_ms) {
+        replies[query] = :failed
+      }
+    }
   }
 
   replies
@@ -176,20 +203,43 @@ fn replies_by(output: Output, now_ms: Int) -> Replies {
 
 fn asked_before(output: Output, now_ms: Int) -> Set<Text> {
   calls = output.calls.filter(call => call.sent_ms < now_ms)
-  Set.of(calls.flat_map(call => call.keys.map(key => "{call.service}/{key}")))
+  Set.of(calls.flat_map(queries_in))
 }
 
 // The trace doesn't say which of a millisecond's replies came before a slot was settled in it, so
-// this lists what may have been known.
-fn possible_replies(output: Output, now_ms: Int) -> List<Replies> {
-  var possible: List<Replies> = [replies_by(output, now_ms - 1)]
-  for call in output.calls.filter(call => call.ended_ms == now_ms) {
-    var with_call = copy possible
-    for edit replies in with_call { add_reply(edit replies, call) }
-    possible.append(with_call)
+// this lists what may have been known. A call's keys end together, unless they can be retried.
+fn World.possible_replies(self, output: Output, now_ms: Int) -> List<Replies> {
+  before = @replies_by(output.calls, now_ms - 1)
+  after = @replies_by(output.calls, now_ms)
+  var possible: List<Replies> = [before]
+  for call in output.calls.filter(call => call.retry_of is none) {
+    ended = queries_in(call).filter(query => after.has(query) and not before.has(query))
+    for group in ended.chunks(if @service_of(call).retry is none { call.keys.size } else { 1 }) {
+      var with_group = copy possible
+      for edit replies in with_group {
+        for query in group { replies[query] = after[query] }
+      }
+
+      possible.append(with_group)
+    }
   }
 
   possible
+}
+
+// A retry is for one key of an earlier call, which was due for it, had no answer and could have
+// one.
+fn World.check_retry(self, retry: CallLine, place: Int, earlier: [CallLine]) {
+  first = earlier[place - 1]
+  [query] = queries_in(retry) else panic("a retry has one key")
+  expect first.retry_of is none and queries_in(first).has(query)
+  expect @is_due(first, retry.sent_ms) and @may_retry(query, first, earlier, retry.sent_ms)
+  expect not has_ended(first, :answered, retry.sent_ms - 1)
+}
+
+fn World.is_due(self, first: CallLine, now_ms: Int) -> Bool {
+  retry = @service_of(first).retry else return false
+  has_ended(first, :failed, now_ms) or now_ms >= first.sent_ms + retry.after_ms
 }
 
 // The rules that hold however slow or unreliable the services are.
@@ -204,9 +254,13 @@ fn World.check(self, output: Output) {
   expect output.cards.map(line => (line.slot, line.card)) == every_card
 
   var asked = Set<(Text, Text)>()
-  for call in output.calls {
+  for number, call in output.calls {
     expect 1 <= call.keys.size <= @service_of(call).max_batch + 1
-    for key in call.keys { expect asked.add((call.service, key)) }
+    if call.retry_of is some(place) {
+      @check_retry(call, place, output.calls[..number])
+    } else {
+      for key in call.keys { expect asked.add((call.service, key)) }
+    }
   }
 
   // The services got the trace's calls, each once. One that's abandoned may not have got that far.
@@ -220,26 +274,28 @@ fn World.check(self, output: Output) {
   }
 
   expect unexplained.is_empty()
+
+  retries = output.calls.count(call => call.retry_of is not none)
   expect output.totals == [
     DoneLine {
       slots: @slots.size,
       empty_slots: output.slots.count(line => line.card is none),
       calls: output.calls.size,
-      keys: asked.size,
-      retries: none,
+      keys: asked.size + retries,
+      retries: if retries == 0 { none } else { retries },
     },
   ]
 
   picks = picks_in(output)
   for position, line in output.slots {
     earlier = asked_before(output, line.at_ms)
-    allowed = possible_replies(output, line.at_ms)
+    allowed = @possible_replies(output, line.at_ms)
       .filter_map(replies => @settle(picks[..position], replies, line.at_ms, earlier))
     expect allowed.has(picks[position])
   }
 
   // No later reply would have changed a winner.
-  best = @best_picks(replies_by(output, Int.max_value()))
+  best = @best_picks(@replies_by(output.calls, Int.max_value()))
   expect picks.map(pick => pick.card) == best.map(pick => pick.card)
 }
 
@@ -256,7 +312,8 @@ fn check_at_any_speed(world: World) {
   for position, line in output.slots {
     if line.at_ms > free_ms {
       earlier = line.at_ms - 1
-      expect world.settle(picks[..position], replies_by(output, earlier), earlier) is none
+      expect world.settle(picks[..position], world.replies_by(output.calls, earlier), earlier)
+        is none
     }
 
     free_ms = line.at_ms
@@ -276,16 +333,16 @@ fn card_line(output: Output, position: Int, rank: Int) -> CardLine {
 
 // A call ends as its service says, and asks only for what a card that has started is waiting for.
 fn World.check_call(self, output: Output, call: CallLine) {
-  service = @service_of(call)
-  due_ms = call.sent_ms + service.latency_ms(call.keys)
+  (latency_ms, outcome) = @fate_of(call)
+  due_ms = call.sent_ms + latency_ms
   if call.outcome is :abandoned {
     expect due_ms >= finished_ms(output)
   } else {
-    expect call.ended_ms == due_ms and (call.outcome is :failed) == (service.health is :down)
+    expect call.ended_ms == due_ms and call.outcome == outcome
   }
 
   var wanted = Set<Text>()
-  var replies = replies_by(output, call.sent_ms)
+  var replies = @replies_by(output.calls, call.sent_ms)
   for key in call.keys { _ = replies.swap_remove("{call.service}/{key}") }
   for position, cards in @slots {
     for rank, card in cards {
@@ -304,7 +361,7 @@ fn World.check_start(self, output: Output, position: Int, rank: Int) {
   start_by_ms = @start_by_ms(position, rank)
   if rank > 0 and line.started_ms is some(ms) and ms < start_by_ms {
     sent = output.slots.count(slot => slot.at_ms <= ms)
-    higher = @facts(@slots[position][rank - 1], replies_by(output, ms))
+    higher = @facts(@slots[position][rank - 1], @replies_by(output.calls, ms))
     expect higher.objection(picks_in(output)[..min(sent, position)]) is not none
   }
 
@@ -316,7 +373,7 @@ fn World.check_start(self, output: Output, position: Int, rank: Int) {
   for known_ms in moments {
     due_ms = known_ms + min(@batch_window_ms else 5, (deadline_ms - known_ms).ceil_div(2))
     if due_ms >= output.slots[position].at_ms { continue }
-    for query in @facts(@slots[position][rank], replies_by(output, known_ms)).awaited {
+    for query in @facts(@slots[position][rank], @replies_by(output.calls, known_ms)).awaited {
       expect output.calls.any(call => {
         call.sent_ms <= due_ms and call.keys.any(key => "{call.service}/{key}" == query)
       })
@@ -340,7 +397,7 @@ fn check_with_pause(world: World, pause: Pause) {
     for call in output.calls {
       // A call that's sent just as the pause begins may not reach its service until it ends.
       asked_ms = call.sent_ms + if call.sent_ms == pause.from_ms { pause.length_ms } else { 0 }
-      due_ms = asked_ms + world.service_of(call).latency_ms(call.keys)
+      due_ms = asked_ms + world.fate_of(call).0
       if due_ms < cutoff_ms { expect call.ended_ms is some(ms) and ms <= settled.at_ms }
     }
   }
@@ -360,6 +417,7 @@ fn check_best_possible(given: World) {
   for source in Source.all {
     edit service = world.services[Int(source)]
     service.slow_key = none
+    service.tries = [[], [], []]
     if service.health is :slow(_) { service.health = :steady }
     if service.health is :down | :stuck { continue }
     for key in 0..3 { working["{source.name}/{key}"] = :answered }
@@ -388,4 +446,19 @@ test "the rules hold when calls are lost or late, and tasks run in any order" (s
 
 test "a pause at any time loses no reply" (seed: u16, pause: Pause) {
   check_with_pause(crowded_world(seed), pause)
+}
+
+test "a screen with retries matches the model" {
+  world = retrying_world(each(0..1000))
+  check_at_any_speed(world)
+  check_best_possible(world)
+}
+
+test "the rules for retries hold when calls are lost or late, in any order" (seed: u16) {
+  world = retrying_world(seed)
+  world.check(simulate(() => world.assemble()))
+}
+
+test "a pause at any time loses no reply to a retry" (seed: u16, pause: Pause) {
+  check_with_pause(retrying_world(seed), pause)
 }

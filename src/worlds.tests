@@ -1,12 +1,12 @@
 // Generated layouts and services, and what the program prints for them. model.tests judges it.
-import json
+import json { Json }
 import random
 import sim
 import tasks
 import ./assembly { Assembly }
 import ./batches { Call }
 import ./layout
-import ./report { CallLine, CardLine, DoneLine, Line, SlotLine }
+import ./report { CallLine, CallOutcome, CardLine, DoneLine, Line, SlotLine }
 import ./services { Services }
 import ./worker
 
@@ -26,7 +26,18 @@ pub data Service {
   absent: Key?,
   nameless: Key?,
   slow_key: (Key, Time)?,
+  tries: [Tries; 3] = [[], [], []],  // By key.
+  retry: Retry? = none,
 }
+
+pub data Try { slow_ms: Time, is_failure: Bool }
+pub type Tries = List<Try> where it.size <= 2
+
+Try is Json { is_failure as "fails" }
+
+pub data Retry is Json { after_ms: Delay, max_calls: Budget }
+pub type Delay = Int where 1 <= it <= deadline_ms
+pub type Budget = Int where 0 <= it <= 4
 
 // Each lookup's key is the "next" of the one before, and the last record gives the title. The
 // merchant is the first record's "next", and each further field has a lookup of its own.
@@ -65,7 +76,20 @@ pub fn World.start_by_ms(self, position: Int, rank: Int) -> Int {
 
 pub fn Service.next(self, key: Int) -> Int { (key + @shift) % 3 }
 
-pub fn Service.latency_ms(self, keys: [Text]) -> Int {
+// How long a call takes, and how it ends.
+pub fn Service.fate(self, keys: [Text], is_retry: Bool) -> (Int, CallOutcome) {
+  var ms = @latency_ms(keys), has_failed = @health is :down
+  for key, tries in @tries {
+    if keys.has("{key}") and tries.get(if is_retry { 1 } else { 0 }) is some(entry) {
+      ms = max(ms, entry.slow_ms)
+      has_failed = has_failed or entry.is_failure
+    }
+  }
+
+  (ms, if has_failed { :failed } else { :answered })
+}
+
+fn Service.latency_ms(self, keys: [Text]) -> Int {
   usual_ms = match @health {
     :quick => 0
     :steady | :down => 20
@@ -91,9 +115,13 @@ fn Service.json(self, source: Source) -> Text {
   var slow_keys = Map<Text, Int>()
   if @slow_key is some((key, _)) { slow_keys["{key}"] = @latency_ms(["{key}"]) }
 
+  var tries = Map<Text, Tries>()
+  for key, entries in @tries { tries["{key}"] = entries }
+
   """
     \{"latency_ms": {@latency_ms([])}, "down": {@health is :down}, "max_batch": {@max_batch + 1},
-     "slow_keys": {json.encode(slow_keys)}, "records": {json.encode(records)}}
+     "slow_keys": {json.encode(slow_keys)}, "records": {json.encode(records)},
+     "tries": {json.encode(tries)}}
     """
 }
 
@@ -136,7 +164,11 @@ fn World.layout_json(self) -> Text {
   var times = "\"deadline_ms\": {deadline_ms}"
   if @optional_by_ms is some(ms) { times.add(", \"optional_by_ms\": {ms}") }
   if @batch_window_ms is some(ms) { times.add(", \"batch_window_ms\": {ms}") }
-  "\{{times}, \"slots\": [{slots.join(",")}]}"
+
+  retry = Map.of_pairs(
+    Source.all.filter_map(source => (Text(source.name), try @services[Int(source)].retry))
+  )
+  "\{{times}, \"retry\": {json.encode(retry)}, \"slots\": [{slots.join(",")}]}"
 }
 
 pub data Output {
@@ -204,6 +236,25 @@ pub fn crowded_world(seed: Int) -> World {
     optional_by_ms: any_time(edit rng),
     batch_window_ms: any_time(edit rng).map(ms => ms / 5),
   }
+}
+
+// A crowded world in which most services have retries, and single calls are often slow or fail.
+pub fn retrying_world(seed: Int) -> World {
+  var world = crowded_world(seed), rng = random.new(seed + 1_000_000)
+  for edit service in world.services {
+    if rng.below(5) > 0 {
+      service.retry = Retry { after_ms: 20 + 25 * rng.below(5), max_calls: rng.below(4) }
+    }
+
+    for edit tries in service.tries {
+      tries = List.filled_by(rng.below(3), _ => Try {
+        slow_ms: any_time(edit rng) else 0,
+        is_failure: rng.below(3) == 0,
+      })
+    }
+  }
+
+  world
 }
 
 // It's often none. Otherwise it's a round number, so that things happen at the same moment.
