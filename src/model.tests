@@ -30,7 +30,8 @@ fn World.look_up(self, source: Source, key: Fact, field: Str, replies: Replies) 
 data Facts {
   required: Map<Text, Fact> = Map(),
   optional: Map<Text, Fact> = Map(),
-  awaited: Set<Text> = Set(),
+  awaited: Set<Text> = Set(),    // In the order of the card's lookups.
+  essential: Set<Text> = Set(),  // Those of them that a required value is waiting on.
 }
 
 fn World.facts(self, card: Candidate, replies: Replies) -> Facts {
@@ -44,11 +45,19 @@ fn World.facts(self, card: Candidate, replies: Replies) -> Facts {
   var facts = Facts {}
   if card.has_merchant { facts.required["merchant"] = merchant }
   facts.required["title"] = title
-  if title is :awaited(query) { facts.awaited.add(query) }
+  if title is :awaited(query) {
+    facts.awaited.add(query)
+    facts.essential.add(query)
+  }
+
   for number, extra in card.extras {
     extra_key = extra.key.map(own => Fact.known("{own}")) else merchant
     name = @look_up(extra.source, extra_key, "name", replies)
-    if name is :awaited(query) { facts.awaited.add(query) }
+    if name is :awaited(query) {
+      facts.awaited.add(query)
+      if extra.is_required { facts.essential.add(query) }
+    }
+
     edit values = if extra.is_required { facts.required } else { facts.optional }
     values["extra{number}"] = if extra.quotes_title { with_title(name, title) } else { name }
   }
@@ -201,9 +210,8 @@ fn World.replies_by(self, calls: [CallLine], now_ms: Int) -> Replies {
   replies
 }
 
-fn asked_before(output: Output, now_ms: Int) -> Set<Text> {
-  calls = output.calls.filter(call => call.sent_ms < now_ms)
-  Set.of(calls.flat_map(queries_in))
+fn asked_before(calls: [CallLine], now_ms: Int) -> Set<Text> {
+  Set.of(calls.filter(call => call.sent_ms < now_ms).flat_map(queries_in))
 }
 
 // The trace doesn't say which of a millisecond's replies came before a slot was settled in it, so
@@ -288,7 +296,7 @@ fn World.check(self, output: Output) {
 
   picks = picks_in(output)
   for position, line in output.slots {
-    earlier = asked_before(output, line.at_ms)
+    earlier = asked_before(output.calls, line.at_ms)
     allowed = @possible_replies(output, line.at_ms)
       .filter_map(replies => @settle(picks[..position], replies, line.at_ms, earlier))
     expect allowed.has(picks[position])
@@ -383,6 +391,74 @@ fn World.check_start(self, output: Output, position: Int, rank: Int) {
   if line.verdict is :out_of_time { expect (line.started_ms else deadline_ms) <= start_by_ms }
 }
 
+// The queries that are needed by the slots below `sent`, with the most urgent first.
+fn World.needed(self, sent: [Pick], replies: Replies, now_ms: Int) -> List<Text> {
+  var essential = List<Text>(), others = List<Text>(), merchants = List<(Int, Fact)>()
+  for position in sent.size..@slots.size {
+    var inherits_turn = true
+    for rank, card in @slots[position] {
+      facts = @facts(card, replies)
+      has_turn = inherits_turn or now_ms >= @start_by_ms(position, rank)
+      is_out = facts.objection(sent) is not none
+      inherits_turn = has_turn and is_out
+      if is_out { continue }
+
+      if has_turn { essential.append(facts.essential.keys()) }
+      if has_turn and now_ms < @optional_cutoff_ms() { others.append(facts.awaited.keys()) }
+
+      var is_sure = facts.required.all((_, fact) => fact is :known(_))
+      if facts.required.get("merchant") is some(own) {
+        is_sure = is_sure
+          and not merchants.any(
+            ((slot, rival)) => slot < position and (rival == own or rival is :awaited(_))
+          )
+        merchants.push((position, own))
+      }
+
+      if is_sure { break }
+    }
+  }
+
+  essential + others
+}
+
+// The retry that should follow these calls now. It first settles all the slots that it can.
+fn World.next_retry(self, edit sent: List<Pick>, calls: [CallLine], now_ms: Int) -> Text? {
+  replies = @replies_by(calls, now_ms)
+  while sent.size < @slots.size {
+    sent.push(@settle(sent, replies, now_ms, asked_before(calls, now_ms)) else break)
+  }
+
+  for query in @needed(sent, replies, now_ms) {
+    first = calls.first_where(call => queries_in(call).has(query)) else continue
+    if @is_due(first, now_ms) and @may_retry(query, first, calls, now_ms) { return query }
+  }
+
+  none
+}
+
+// Just the right keys are retried, in order, each as soon as it's due and needed.
+fn check_every_retry(world: World) {
+  output = world.assemble_in_turns()
+  world.check(output)
+
+  var sent = List<Pick>()
+  for now_ms in 0..=deadline_ms {
+    for number, call in output.calls {
+      if call.sent_ms == now_ms and call.retry_of is not none {
+        expect world.next_retry(edit sent, output.calls[..number], now_ms) == queries_in(call)[0]
+      }
+    }
+
+    calls = output.calls.filter(call => call.sent_ms <= now_ms)
+    expect world.next_retry(edit sent, calls, now_ms) is none
+    expect sent.size == output.slots.count(line => line.at_ms <= now_ms)
+    if sent.size == world.slots.size { break }
+  }
+
+  expect sent == picks_in(output)
+}
+
 // However late the worker wakes, it never gives up on a reply that was due in time.
 fn check_with_pause(world: World, pause: Pause) {
   sim.set_max_delay(0ms)
@@ -430,6 +506,7 @@ fn without_trace(picks: [Pick]) -> List<Pick> { picks.map(pick => Pick { ..pick,
 
 test "a generated screen matches the model" (world: World) {
   check_at_any_speed(world)
+  check_every_retry(world)
   check_best_possible(world)
 }
 
@@ -452,6 +529,10 @@ test "a screen with retries matches the model" {
   world = retrying_world(each(0..1000))
   check_at_any_speed(world)
   check_best_possible(world)
+}
+
+test "each retry is the model's, to the millisecond" {
+  check_every_retry(retrying_world(each(0..1000)))
 }
 
 test "the rules for retries hold when calls are lost or late, in any order" (seed: u16) {

@@ -4,8 +4,9 @@ import random
 import sim
 import tasks
 import ./assembly { Assembly }
-import ./batches { Call }
+import ./batches { BatchLimit, Call }
 import ./layout
+import ./ledger { Reply }
 import ./report { CallLine, CallOutcome, CardLine, DoneLine, Line, SlotLine }
 import ./services { Services }
 import ./worker
@@ -104,7 +105,7 @@ fn Service.latency_ms(self, keys: [Text]) -> Int {
   }
 }
 
-fn Service.json(self, source: Source) -> Text {
+fn Service.records(self, source: Source) -> Map<Text, Map<Text, Text>> {
   var records = Map<Text, Map<Text, Text>>()
   for key in 0..3 {
     if @absent == key { continue }
@@ -112,6 +113,10 @@ fn Service.json(self, source: Source) -> Text {
     if @nameless != key { record["name"] = "name {source.name}{key}" }
   }
 
+  records
+}
+
+fn Service.json(self, source: Source) -> Text {
   var slow_keys = Map<Text, Int>()
   if @slow_key is some((key, _)) { slow_keys["{key}"] = @latency_ms(["{key}"]) }
 
@@ -120,7 +125,7 @@ fn Service.json(self, source: Source) -> Text {
 
   """
     \{"latency_ms": {@latency_ms([])}, "down": {@health is :down}, "max_batch": {@max_batch + 1},
-     "slow_keys": {json.encode(slow_keys)}, "records": {json.encode(records)},
+     "slow_keys": {json.encode(slow_keys)}, "records": {json.encode(@records(source))},
      "tries": {json.encode(tries)}}
     """
 }
@@ -205,6 +210,46 @@ pub fn World.assemble(self, pause: Pause? = none) -> Output {
     })
   }
 
+  read_output(printed, fetched)
+}
+
+// Runs the assembly without the worker, so that a millisecond's replies all come before its
+// decisions, and the trace shows just what was known at each. Every call takes at least 1 ms.
+pub fn World.assemble_in_turns(self) -> Output {
+  limits = Map.of(
+    Source.all,
+    source => (Text(source.name), BatchLimit(@services[Int(source)].max_batch + 1)),
+  )
+  var assembly = Assembly(layout.read(@layout_json(), Set.of(limits.keys())), limits)
+  var wake_at: Duration? = 0s, replies = List<(Int, Reply)>()
+  for now_ms in 0..=deadline_ms {
+    now = Duration.from_ms(now_ms)
+    for number, (due_ms, reply) in replies {
+      if due_ms != now_ms { continue }
+      assembly.receive(number, reply, now)
+      wake_at = now
+    }
+
+    while wake_at is some(time) and time <= now { wake_at = assembly.advance(now) }
+    if wake_at is none { break }
+
+    for record in assembly.ledger.calls[replies.size..] {
+      source = Source.from_name(record.call.service) else panic("there's no such service")
+      service = @services[Int(source)]
+      (latency_ms, outcome) = service.fate(record.call.keys, record.retry_of is not none)
+      reply: Reply = if outcome is :failed { :failed } else { :answered(service.records(source)) }
+      replies.push((now_ms + max(latency_ms, 1), reply))
+    }
+  }
+
+  screen = assembly.screen
+  slots =
+    List.filled_by(@slots.size, at => report.slot_line(screen.layout.slots[at], screen.sent[at]))
+  printed = (slots + report.closing_trace(assembly)).map(line => line.printed()).join("")
+  read_output(printed, assembly.ledger.calls.map(record => record.call))
+}
+
+fn read_output(printed: Str, take fetched: List<Call>) -> Output {
   var output = Output { fetched }
   for text in printed.lines() {
     match json.decode<Line>(text) {
