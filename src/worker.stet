@@ -64,10 +64,14 @@ fn wait_for_replies(layout: Layout, start: MonotonicTime, wake_at: Duration) -> 
   _ = tasks.sleep(0s)
   _ = tasks.limit_waits(start + wake_at - Clock.monotonic(), () => queue.wait_for_item(arrivals))
 
+  // With retries, any wake may be for one. A timer that's less than 1 ms late is on time.
+  var cutoffs: List<Duration> = [layout.optional_by, layout.deadline]
+  if not layout.retry.is_empty() { cutoffs.insert(0, wake_at + 999us) }
+
   // If this task wakes late, it may be ahead of calls that ended in time, and mustn't give up on
   // them. A short sleep lets them finish, but one of 0s doesn't wait for timers that are overdue.
   var now = Clock.monotonic() - start
-  for cutoff in [layout.optional_by, layout.deadline] {
+  for cutoff in cutoffs {
     if wake_at <= cutoff < now {
       _ = tasks.sleep(1us)
       now = Clock.monotonic() - start

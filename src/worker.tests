@@ -1,5 +1,6 @@
 import json
 import sim
+import ./layout { RetryPolicy }
 import ./report { Line, SlotLine }
 import ./samples { layout_of, plain_card, shop_card }
 
@@ -49,7 +50,7 @@ test "a slow reader doesn't cost a card its time" {
   expect written[1].0.card == "reorder" and written[1].0.at_ms == 75
 }
 
-// The generated screens never make more than nine calls.
+// The generated screens never make more than 18 calls.
 test "with hundreds of calls that end in any order, each slot is written once" {
   sim.set_max_delay(0ms)
   is_down = each(true, false)
@@ -77,6 +78,27 @@ test "with hundreds of calls that end in any order, each slot is written once" {
   expect written.size == keys.size
   for position, (slot, card) in written {
     expect slot == "s{position}" and card == if is_down { "plain" } else { keys[position] }
+  }
+}
+
+test "a pause wastes no retry on a call that ended in time" {
+  sim.set_max_delay(0ms)
+  var layout = layout_of([[shop_card("m1")], [shop_card("m2")]])
+  layout.retry["shops"] = RetryPolicy { after: 60ms, max_calls: 2 }
+  with Services = services.read_stand_ins(stand_ins) {
+    var printed = ""
+    _ = simulate(
+      only: [],
+      () => tasks.all(
+        () => run(Assembly(layout, Map.of_pairs([("shops", 1)])), text => printed.add(text)),
+        () => {
+          _ = tasks.sleep(20ms)  // Both calls have been sent, and they end at 40 ms.
+          sim.block_core(100ms)
+        },
+      ),
+    )
+
+    expect printed.lines().last() == `{"type":"done","slots":2,"empty_slots":0,"calls":2,"keys":2}`
   }
 }
 
