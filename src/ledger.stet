@@ -111,11 +111,12 @@ pub fn Ledger.hopeless(self, now: Duration) -> List<Query> {
 }
 
 pub fn Ledger.has_due_call(self, now: Duration) -> Bool {
-  @calls.any(record => @is_due(record, now))
+  not @policies.is_empty() and @calls.any(record => @is_due(record, now))
 }
 
 // When the keys of another open call will be due for a retry.
 pub fn Ledger.next_due(self, now: Duration) -> Duration? {
+  if @policies.is_empty() { return none }  // This saves reading every call at each wake.
   @calls.filter_map(record => @due_at(record, now)).filter(time => time > now).min()
 }
 
