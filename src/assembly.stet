@@ -28,7 +28,11 @@ pub type Assembly {
   claim @batcher.window == @screen.layout.batch_window
     and @batcher.deadline == @screen.layout.deadline
 
-  // An answer never changes, and nor does a call, except that it ends once.
+  // The ledger's rules for retries are the layout's.
+  claim identical(@ledger.policies, @screen.layout.retry)
+    and @ledger.deadline == @screen.layout.deadline
+
+  // An answer never changes, and its key isn't asked for again.
   claim every method { @ledger.follows(old @ledger) }
 
 pub fn Assembly.new(take layout: Layout, take limits: Map<Text, BatchLimit>) -> Assembly {
@@ -50,12 +54,20 @@ pub fn Assembly.advance(edit self, now: Duration) -> Duration? {
     now < @screen.layout.deadline and wake_at <= @screen.layout.deadline
   }
 
-  // Each new slot is settled fairly, by the answers so far and the time that was given, and the
-  // next one is held back only for a card that may still get its data.
-  claim every query, answer in @ledger.answers {
-    (old @ledger).answers.has(query) or answer is :call_failed
+  // A key fails just when no call can answer it, and nobody sleeps on one that's lost.
+  claim @ledger.has_given_up(old @ledger, now)
+  claim if result is some(wake_at) and wake_at > now {
+    every query: Query {
+      @ledger.answers.has(query) or not @ledger.is_lost(query, now)
+    }
   }
 
+  // No retry is early, and the time for one isn't slept through.
+  claim has_timely_retries(@ledger, old @ledger.calls.size, now)
+  claim if result is some(wake_at) { @ledger.has_none_due(now, wake_at) }
+
+  // Each new slot is settled fairly, by the answers so far and the time that was given, and the
+  // next one is held back only for a card that may still get its data.
   claim every position in old @screen.sent.size..@screen.sent.size {
     @screen.is_fair_at(position, @ledger.answers, now)
   }
@@ -83,11 +95,32 @@ pub fn Assembly.advance(edit self, now: Duration) -> Duration? {
   if @screen.is_finished() { return none }
 
   plan = fallbacks.plan(@screen, @ledger.answers, now)
+  @send_first_calls(plan, now)
+  if not send_retries(edit @ledger, @screen.layout, plan, now) { return now }
+
+  var wake_at = @screen.layout.deadline
+  if now < @screen.layout.optional_by { wake_at = min(wake_at, @screen.layout.optional_by) }
+  if plan.next_start is some(time) { wake_at = min(wake_at, time) }
+  if @batcher.next_due() is some(time) { wake_at = min(wake_at, time) }
+  if @ledger.next_due(now) is some(time) { wake_at = min(wake_at, time) }
+  wake_at
+}
+
+// Batches the lookups that the plan wants, and sends the batches that are full or due.
+fn Assembly.send_first_calls(edit self, plan: Plan, now: Duration) {
+  claim identical(@screen, old @screen) and @ledger.adds_first_calls_to(old @ledger)
+  claim every (_, queries) in plan.wanted {
+    every query in queries { @batcher.has_taken(query) }
+  }
+
+  claim @batcher.has_none_due(now) and @batcher.keeps_time(old @batcher, now)
+
   for done, (card, queries) in plan.wanted {
     invariant every (_, earlier) in plan.wanted[..done] {
       every query in earlier { @batcher.has_taken(query) }
     }
 
+    invariant @ledger.adds_first_calls_to(old @ledger)
     invariant @batcher.keeps_time(old @batcher, now)
     invariant every query: Query {
       if (old @batcher).has_taken(query) { @batcher.has_taken(query) }
@@ -99,20 +132,37 @@ pub fn Assembly.advance(edit self, now: Duration) -> Duration? {
     }
   }
 
-  for call in @batcher.take_due(now) { @ledger.send(call, now) }
-  if not send_retries(edit @ledger, @screen.layout, plan, now) { return now }
+  due = @batcher.take_due(now)
+  for done, call in due {
+    invariant @ledger.adds_first_calls_to(old @ledger)
+    invariant every query: Query {
+      @batcher.has_sent(query)
+        == (@ledger.has_asked(query) or any later in done..due.size { due[later].asks(query) })
+    }
 
-  var wake_at = @screen.layout.deadline
-  if now < @screen.layout.optional_by { wake_at = min(wake_at, @screen.layout.optional_by) }
-  if plan.next_start is some(time) { wake_at = min(wake_at, time) }
-  if @batcher.next_due() is some(time) { wake_at = min(wake_at, time) }
-  if @ledger.next_due(now) is some(time) { wake_at = min(wake_at, time) }
-  wake_at
+    @ledger.send(call, now)
+  }
 }
 
 // Retries the keys that are both due and needed. Returns false if it stopped because some keys have
 // lost their last chance, since that changes which cards are worth a retry.
 fn send_retries(edit ledger: Ledger, layout: Layout, plan: Plan, now: Duration) -> Bool {
+  claim ledger.follows(old ledger) and ledger.only_adds_to(old ledger)
+  claim every number in (old ledger).calls.size..ledger.calls.size {
+    ledger.calls[number].retry_of is not none
+  }
+
+  claim every query: Query { ledger.has_asked(query) == (old ledger).has_asked(query) }
+  claim has_timely_retries(ledger, (old ledger).calls.size, now)
+  claim result or ledger.calls.size > (old ledger).calls.size
+  claim if result {
+    every query: Query {
+      if ledger.is_lost(query, now) {
+        ledger.answers.has(query) or (old ledger).is_lost(query, now)
+      }
+    }
+  }
+
   if not ledger.has_due_call(now) { return true }
 
   needed = retries.needed(layout, plan, ledger.answers, now)
@@ -133,4 +183,15 @@ pub fn Assembly.receive(edit self, call_number: Size, reply: Reply, now: Duratio
     and identical(@started, old @started)
 
   @ledger.receive(call_number, reply, now)
+}
+
+// Each retry from this number on was sent now, for a key that's due for one.
+spec fn has_timely_retries(ledger: Ledger, from: Int, now: Duration) -> Bool {
+  every number, record in ledger.calls {
+    if number >= from and record.retry_of is not none {
+      record.sent_at == now and every query: Query {
+        if record.call.asks(query) { ledger.is_overdue(query, now) }
+      }
+    }
+  }
 }

@@ -29,6 +29,21 @@ pub type Ledger {
   // A key is in two calls only if the second is a retry of the first.
   claim overlap_only_as_retries(@calls)
 
+  // A retry is for one key of an earlier call, to a service that has a policy, before the deadline.
+  claim every number, record in @calls {
+    if record.retry_of is some(first) {
+      first < number
+        and record.call.keys is [key]
+        and @calls[first].call.asks(Query { service: record.call.service, key })
+        and @policies.has(record.call.service)
+        and record.sent_at < @deadline
+    }
+  }
+
+  // No service gets more retries than its budget.
+  claim every service: Text { (@spent.get(service) else 0) == retry_count(@calls, service) }
+  claim every service, policy in @policies { retry_count(@calls, service) <= policy.max_calls }
+
   // A key has an answer just if one of its calls brought one, and has failed only if they all have.
   claim every query: Query {
     (@answers.get(query) is some(:found(_) | :no_record))
@@ -40,7 +55,44 @@ pub type Ledger {
 
   claim every method { @follows(old self) }
 
+  // The indexes agree with the calls.
+  claim every query, number in @first_calls {
+    @calls.get(number) is some(record) and record.call.asks(query) and record.retry_of is none
+  }
+  claim every query, number in @second_calls {
+    @calls.get(number) is some(record) and record.call.asks(query) and record.retry_of is not none
+  }
+  claim every number, record in @calls {
+    every query: Query {
+      if record.call.asks(query) and @policies.has(query.service) {
+        if record.retry_of is none {
+          @first_calls.get(query) == number
+        } else {
+          @second_calls.get(query) == number
+        }
+      }
+    }
+  }
+  claim every query: Query {
+    @in_doubt.has(query)
+      == (not @answers.has(query) and any record in @calls {
+        record.call.asks(query) and record.retry_of is none and record.outcome is :failed(_)
+      })
+  }
+
+// No service is asked for a key three times, or even twice if it has no policy.
+pub proof fn asks_at_most_twice(ledger: Ledger, query: Query, i: Size, j: Size, k: Size) {
+  require i < j <= k < ledger.calls.size
+  require ledger.calls[i].call.asks(query) and ledger.calls[j].call.asks(query)
+  claim ledger.policies.has(query.service)
+  claim k == j or not ledger.calls[k].call.asks(query)
+}
+
 pub fn Ledger.new(take policies: Map<Text, RetryPolicy>, deadline: Duration) -> Ledger {
+  claim identical(result.policies, policies)
+    and result.deadline == deadline
+    and result.calls.is_empty()
+
   Ledger { policies, deadline }
 }
 
@@ -49,9 +101,20 @@ pub fn Ledger.send(edit self, take call: Call, now: Duration) {
   proved require every query: Query { not (call.asks(query) and @has_asked(query)) }
   claim @calls == old @calls + [CallRecord { call: old call, sent_at: now }]
   claim identical(@answers, old @answers)
+  claim every query: Query {
+    @has_asked(query) == ((old self).has_asked(query) or (old call).asks(query))
+  }
 
   if @policies.has(call.service) {
-    for key in call.keys {
+    for done, key in call.keys {
+      invariant every query: Query {
+        if query.service == call.service and call.keys[..done].has(query.key) {
+          @first_calls.get(query) == @calls.size
+        } else {
+          @first_calls.get(query) == (old @first_calls).get(query)
+        }
+      }
+
       @first_calls[Query { service: call.service, key }] = @calls.size
     }
   }
@@ -61,6 +124,22 @@ pub fn Ledger.send(edit self, take call: Call, now: Duration) {
 
 // Records a second call for the key, if it's due for one and may have one. Returns whether it did.
 pub fn Ledger.retry(edit self, query: Query, now: Duration) -> Bool {
+  claim result
+    == ((old self).is_overdue(query, now)
+      and (old self).may_retry(query, now)
+      and not @answers.has(query))
+  claim if result {
+    @calls.size == old @calls.size + 1
+      and @calls.last() is some(record)
+      and record.call.asks(query)
+      and record.retry_of is not none
+      and record.sent_at == now
+  } else {
+    identical(self, old self)
+  }
+
+  claim @only_adds_to(old self)
+
   first = @first_calls.get(query) else return false
   if @answers.has(query) or @second_calls.has(query) or not @is_due(@calls[first], now) {
     return false
@@ -81,7 +160,22 @@ pub fn Ledger.receive(edit self, call_number: Size, reply: Reply, now: Duration)
 
   edit record = @calls[call_number]
   record.outcome = if reply is :failed { :failed(now) } else { :answered(now) }
-  for key in record.call.keys {
+  for done, key in record.call.keys {
+    invariant every other: Query {
+      is_new = other.service == record.call.service
+        and record.call.keys[..done].has(other.key)
+        and not (old @answers).has(other)
+      if is_new and reply is :answered(_) {
+        @answers.get(other) is some(answer)
+          and reply.says(other.key, answer)
+          and not @in_doubt.has(other)
+      } else {
+        identical(@answers.get(other), (old @answers).get(other))
+          and @in_doubt.has(other)
+            == ((old @in_doubt).has(other) or (is_new and record.retry_of is none))
+      }
+    }
+
     query = Query { service: record.call.service, key }
     if @answers.has(query) { continue }
     match reply {
@@ -96,7 +190,19 @@ pub fn Ledger.receive(edit self, call_number: Size, reply: Reply, now: Duration)
 
 // Fails each key that no call can answer any more.
 pub fn Ledger.give_up(edit self, now: Duration) {
-  for query in @hopeless(now) {
+  claim @has_given_up(old self, now) and identical(@calls, old @calls)
+
+  lost = @hopeless(now)
+  for done, query in lost {
+    invariant every other: Query {
+      if lost[..done].has(other) {
+        @answers.get(other) is some(:call_failed) and not @in_doubt.has(other)
+      } else {
+        identical(@answers.get(other), (old @answers).get(other))
+          and @in_doubt.has(other) == (old @in_doubt).has(other)
+      }
+    }
+
     @answers[query] = :call_failed
     @in_doubt.swap_remove(query)
   }
@@ -104,6 +210,10 @@ pub fn Ledger.give_up(edit self, now: Duration) {
 
 // The keys that `give_up` would fail.
 pub fn Ledger.hopeless(self, now: Duration) -> List<Query> {
+  claim every query: Query {
+    result.has(query) == (@is_lost(query, now) and not @answers.has(query))
+  }
+
   @in_doubt.keys().filter(query => match @second_calls.get(query) {
     some(number) => @calls[number].outcome is :failed(_)
     none => @usable_policy(query.service, now) is none
@@ -116,6 +226,11 @@ pub fn Ledger.has_due_call(self, now: Duration) -> Bool {
 
 // When the keys of another open call will be due for a retry.
 pub fn Ledger.next_due(self, now: Duration) -> Duration? {
+  claim if result is some(time) { time > now }
+  claim every time: Duration {
+    if time <= (result else time) { @has_none_due(now, time) }
+  }
+
   if @policies.is_empty() { return none }  // This saves reading every call at each wake.
   @calls.filter_map(record => @due_at(record, now)).filter(time => time > now).min()
 }
@@ -151,6 +266,74 @@ spec fn Ledger.has_only_failures(self, query: Query) -> Bool {
   }
 }
 
+spec fn retry_count(calls: [CallRecord], service: Str) -> Int {
+  calls.count(record => record.retry_of is not none and record.call.service == service)
+}
+
+spec fn Ledger.has_retry_left(self, service: Str, now: Duration) -> Bool {
+  now < @deadline
+    and @policies.get(service) is some(policy)
+    and retry_count(@calls, service) < policy.max_calls
+}
+
+spec fn Ledger.may_retry(self, query: Query, now: Duration) -> Bool {
+  @has_retry_left(query.service, now)
+    and every record in @calls { record.retry_of is none or not record.call.asks(query) }
+}
+
+// The key's first call has failed, or has been open for too long.
+pub spec fn Ledger.is_overdue(self, query: Query, now: Duration) -> Bool {
+  @policies.get(query.service) is some(policy) and any record in @calls {
+    record.call.asks(query) and record.retry_of is none and match record.outcome {
+      :failed(_) => true
+      :unanswered => now >= record.sent_at + policy.after
+      :answered(_) => false
+    }
+  }
+}
+
+// All of the key's calls have failed, and no other can be sent.
+pub spec fn Ledger.is_lost(self, query: Query, now: Duration) -> Bool {
+  @has_only_failures(query) and not @may_retry(query, now)
+}
+
+// The only new answers are failures, and they're for just the keys that were lost.
+pub spec fn Ledger.has_given_up(self, earlier: Ledger, now: Duration) -> Bool {
+  every query: Query {
+    earlier.answers.has(query)
+      or if earlier.is_lost(query, now) {
+        @answers.get(query) is some(:call_failed)
+      } else {
+        not @answers.has(query)
+      }
+  }
+}
+
+// No open call that could be retried becomes late between these two times.
+pub spec fn Ledger.has_none_due(self, now: Duration, until: Duration) -> Bool {
+  every record in @calls {
+    if record.outcome is :unanswered
+        and record.retry_of is none
+        and @has_retry_left(record.call.service, now) {
+      @policies.get(record.call.service) is some(policy)
+        and not (now < record.sent_at + policy.after < until)
+    }
+  }
+}
+
+// Nothing has changed, except that it may have more calls.
+pub spec fn Ledger.only_adds_to(self, earlier: Ledger) -> Bool {
+  identical(@answers, earlier.answers)
+    and earlier.calls.size <= @calls.size
+    and every number, was in earlier.calls { @calls.get(number) == was }
+}
+
+pub spec fn Ledger.adds_first_calls_to(self, earlier: Ledger) -> Bool {
+  @only_adds_to(earlier) and every number in earlier.calls.size..@calls.size {
+    @calls[number].retry_of is none and @calls[number].outcome is :unanswered
+  }
+}
+
 // It has recorded just what the reply says about those keys of this call that had no answer.
 pub spec fn Ledger.has_received(
   self,
@@ -171,11 +354,18 @@ pub spec fn Ledger.has_received(
     }
 }
 
-// An answer never changes, and nor does a call, except that it ends once.
+// An answer never changes, and its key isn't asked for again. Nor does a call change, except that
+// it ends once.
 pub spec fn Ledger.follows(self, earlier: Ledger) -> Bool {
-  carries_on(@calls, earlier.calls) and every query, answer in earlier.answers {
-    @answers.get(query) is some(kept) and identical(kept, answer)
-  }
+  identical(@policies, earlier.policies)
+    and @deadline == earlier.deadline
+    and (every number in earlier.calls.size..@calls.size {
+      every query, _ in earlier.answers { not @calls[number].call.asks(query) }
+    })
+    and carries_on(@calls, earlier.calls)
+    and every query, answer in earlier.answers {
+      @answers.get(query) is some(kept) and identical(kept, answer)
+    }
 }
 
 spec fn Reply.says(self, key: Str, answer: Answer) -> Bool {

@@ -2,7 +2,7 @@
 import ./fallbacks { Plan }
 import ./layout { Card, Layout }
 import ./lookups { Answers, Link, Query }
-import ./templates { Template }
+import ./templates { Template, refers_within }
 
 // Returns each key that a card needs, once, with the most urgent first. The plan has just the cards
 // that have had their turn and still have a chance, by slot and then by rank.
@@ -28,6 +28,8 @@ pub fn needed(layout: Layout, plan: Plan, answers: Answers, now: Duration) -> Li
 // Returns the queries that these values are waiting on, directly or through later lookups, in the
 // order of the card's lookups.
 fn awaited_by(values: [Template], card: Card, links: [Link], answers: Answers) -> List<Query> {
+  proved require every value in values { refers_within(value, links.size) }
+
   var is_used = List.filled(links.size, false)
   for value in values {
     // A value that has lost one of its parts isn't waiting for the others.
