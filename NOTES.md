@@ -34,7 +34,7 @@
 - A full batch is sent at once, and no batch waits for more than half of the time that's left.
 - Calls that are still open when the last slot is sent are abandoned.
 - An answer that's due in time is used, however late a busy or paused machine settles its slot. So
-  is a late one that has arrived by then.
+  is a late one that has arrived by then. After a pause, overdue calls finish before any retry.
 - A slow reader delays the output, but not the lookups or the choices. `at_ms` is when a slot was
   settled.
 - The trace says that a lookup "didn't arrive in time" only if its first call's `sent_ms` is before

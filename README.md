@@ -22,6 +22,9 @@ The `slot` lines come first, and a slot with nothing to show has no `card`. The 
 `card` line for each candidate, a `call` line for each call, and `done`. A verdict is `chosen`,
 `failed`, `ruled_out`, `out_of_time`, or `outranked` for a card below the winner.
 
+So that two runs can be compared, `--no-times` leaves out `at_ms`, `started_ms`, `sent_ms` and
+`ended_ms`.
+
 The exit code is 0 for a finished screen, even with empty slots, 2 for input that can't be used,
 and 3 if the output was lost.
 
@@ -31,6 +34,7 @@ and 3 if the output was lost.
 | `deadline_ms` | When all waiting ends. Times count from when both files have been read. |
 | `optional_by_ms` | When cards stop waiting for optional fields. The default is 3/4 of the deadline. |
 | `batch_window_ms` | How long a lookup waits for others to join it. The default is 5. |
+| `retry` | By service, when to ask again. See Retries, below. |
 | `slots` | From the top down. Each has a `name`, and its `cards` from best to worst. |
 
 | Member of a card | Meaning |
@@ -49,6 +53,28 @@ card, which is how one answer leads to further lookups.
 A fallback starts early if the card above it had its turn and was dropped. It doesn't start at all
 below a card that's ready and whose merchant no slot above can take.
 
+## Retries
+One hanging key holds up every key in its call. The layout can give such keys a second chance:
+
+    "retry": {"shops": {"after_ms": 60, "max_calls": 10}}
+
+Both members are required. `after_ms` is from 1 to the deadline, and `max_calls` is 0 or more. A
+service that isn't named gets no retries.
+
+- **When.** A key is due once its first call has failed, or is still open after `after_ms`. As soon
+  as it's both due and needed, it's sent in a call of its own, and the first call stays open. No key
+  is retried twice, or at or after the deadline.
+- **Needed** means that a card is waiting on the key, directly or through later lookups, for its
+  merchant or a required field or, before `optional_by_ms`, an optional one. The card must have had
+  its turn to start, and still have a chance of being shown.
+- **The budget.** A service gets at most `max_calls` retries for one screen. Keys for a merchant or
+  a required field go first, and then it's by higher slot, better card and earlier lookup.
+- **Answers.** A key's first answer stands, even if it's that there's no record. A lookup has failed
+  only when all of its calls have and no retry can be sent. Until then, its card is waiting.
+- **The trace.** A retry's `call` line ends with `retry_of`, the place of its key's first call among
+  the `call` lines, from 1. In `done`, `calls` and `keys` include retries, and `retries` counts them
+  if there were any.
+
 ## The stand-in services
 The second file has an object for each service, by name.
 
@@ -58,6 +84,7 @@ The second file has an object for each service, by name.
 | `records` | For each key, an object whose values are strings. |
 | `max_batch` | The most keys that one call may have. By default there's no limit. |
 | `slow_keys` | Longer times for some keys, in ms. A call takes as long as its slowest key. |
+| `tries` | How the first and second calls that hold a key go, as in `{"a": [{"slow_ms": 600}, {"fails": true}]}`. `slow_ms` acts like `slow_keys`, and `fails` fails the whole call after its time. |
 | `down` | If it's true, every call fails. |
 
 ## What's proved and what's tested
@@ -70,12 +97,15 @@ cover every layout, and any replies in any order. The numbers are those of the r
 | 2 | No two slots have the same merchant id, and a slot's id is the one that its card's own lookups give. | |
 | 3 | A chosen card has all of its required fields. Each field's text is its template, filled in from the card's own lookups, each with its own service and key. | Parsing templates, and refusing a card with two fields of one name. |
 | 4 | A card is passed over only if one of its own lookups can't give data that it requires, a slot above shows its merchant, or it's still waiting at the deadline. The lookups that the card holding up the screen could make have all been sent, or are in a batch. A batch is due within `batch_window_ms`, and within half of the time that was left. | When other cards start, that a batch waits for its whole window, and that the worker passes on the replies that came in time, even if it wakes late. |
-| 5 | Once it's told that the deadline has come, it settles every slot. It never asks to sleep past the deadline, `optional_by_ms` or a batch's time. | The clock, the sleeping, and abandoning open calls. |
-| 6 | Its calls never ask a service for a key twice, and none is empty or over the limit that it was given. Each step of the worker queues each new call once, with its own service and keys. | Reading the limits, and that the services get just those calls. |
-| 7 | The trace has one line for each card and each call, in order, with the verdict or outcome that it really had. `ruled_out` names the slot that shows the merchant, and `outranked` names the winner. | The words of the other reasons, `started_ms` and the totals. |
+| 5 | Once it's told that the deadline has come, it settles every slot. It never asks to sleep past the deadline, `optional_by_ms`, a batch's time, or the moment when a call that could be retried becomes late. | The clock, the sleeping, and abandoning open calls. |
+| 6 | Its calls ask a service for a key at most twice, or once if the service has no `retry`. The second call is a retry, and no service gets more than `max_calls` of those. No call is empty or over the limit that it was given. Each step of the worker queues each new call once, with its own service and keys. | Reading the limits and `retry`, and that the services get just those calls. |
+| 7 | The trace has one line for each card and each call, in order, with the verdict or outcome that it really had. `ruled_out` names the slot that shows the merchant, `outranked` names the winner, and `retry_of` gives the key's first call. | The words of the other reasons, `started_ms`, the totals and `--no-times`. |
+| 8 | A key is failed just when all of its calls have failed and it can't be retried: it has been already, its service has no retries left, or the deadline has come. The assembly doesn't sleep before it has failed such a key. | |
+| 9 | A key's answer is the first that one of its own calls gave. It never changes, and no later call asks for that key. | |
 
 These are proved too:
-- A reply is recorded as it was given, for the keys of its own call, and no answer ever changes.
+- A retry has one key, and is sent only once that key is due, and before the deadline. That just the
+  needed keys are retried, at once and in order, is only tested.
 - The next slot is held back only while its best remaining card is waiting for data.
 - An optional field is left out only if it can't come, or hasn't come and `optional_by_ms` has.
 - Following a card's lookups and filling in its templates never panics.
@@ -87,5 +117,6 @@ out. That a reply is for a call that's still open is checked at run time, and so
 Reading the two files, the stand-in services and the tasks are only tested. The tests compare
 generated screens with a plain model, which gives each slot's content and each card's verdict and
 reason, also with lost and late calls. Without those faults, it checks when slots are settled and
-lookups are sent, too. Other tests pause the whole program while calls are open. Scripts run the
-built program on 50,000 cards, and through a real pause.
+lookups are sent, too, and gives each retry and its time. Other tests pause the whole program while
+calls are open. Scripts run the built program on 50,000 cards, with 10,000 retries, and through a
+real pause.
