@@ -1,6 +1,6 @@
 #!/usr/bin/env python3
-# One call with 20,000 keys fails, and there are retries for half of them. They have to go to the top
-# half of the screen, and the rest have to fall back without waiting for the deadline.
+# One call with 20,000 keys fails, and there are retries for half of them. They have to go to the
+# top half of the screen, and the rest have to fall back without waiting for the deadline.
 import json
 import os
 import subprocess
