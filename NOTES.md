@@ -1,22 +1,25 @@
 # Notes
 
 ## Open questions
-- Has a key failed if its first call has, and no card needs it for now? It hasn't while its service
-  has a retry left and the deadline is ahead, since a card may yet come to need it. So an optional
-  field whose call fails after `optional_by_ms` may be said not to have arrived in time.
+- What if a slot's deadline comes while a slot above it is still waiting? It can't be sent then
+  without breaking rule 1 or rule 10, so it's sent as soon as those above it have been. It gets its
+  best card as of then, even if the data came after its own deadline, and until then its cards still
+  get lookups and retries. Should its cards be cut off at its deadline, or such a layout be refused?
 
 ## Rules that must always hold
 1. A slot never changes once it's been sent, and slots arrive from the top down, each once.
 2. No merchant appears twice on a screen.
 3. A card is never shown without its required fields.
 4. A lower choice wins only when every higher one has failed, been ruled out or run out of time.
-5. Nobody waits for a service past the deadline.
+5. Nobody waits for a service past the layout's deadline, and a slot doesn't wait for its cards' data
+   past its own.
 6. For one screen, no service is asked for a key more than twice, or gets more retries than its
    `max_calls`. Without `retry`, it's never asked twice. It's never asked for more at once than it
    takes.
 7. The trace says, for every card, why it was chosen or dropped.
 8. No card is dropped for a failed call while that key's other call is open or could still be sent.
 9. Once a key has an answer, no later reply or failure changes it, and it isn't asked for again.
+10. No card runs out of time before its own slot's deadline.
 
 ## Other rules
 - A field that's blank in a record counts as missing.
@@ -28,10 +31,13 @@
 - A key that several cards need takes the best of its places in the order of retries. If a high slot
   could do without it and a low one requires it, that's the low slot's place among required keys.
 - An optional field that has lost one of its parts for good makes no key needed.
+- A failed key that no card needs stays waiting while it could still be retried. So an optional
+  field whose call fails after `optional_by_ms` may be said not to have arrived in time.
 - When a service's last retry is sent, its other failed keys fail at once. Their cards get no more
   retries from any service, even for keys that qualified at the same moment.
 - First calls that are ready to go are sent ahead of that moment's retries.
-- A full batch is sent at once, and no batch waits for more than half of the time that's left.
+- A full batch is sent at once, and no batch waits for more than half of the time that's left until
+  the layout's deadline. It isn't hurried for a slot's deadline, and keeps the keys of a sent slot.
 - Calls that are still open when the last slot is sent are abandoned.
 - An answer that's due in time is used, however late a busy or paused machine settles its slot. So
   is a late one that has arrived by then. After a pause, overdue calls finish before any retry.
@@ -41,4 +47,5 @@
   its slot's `at_ms`. Otherwise it "wasn't asked for in time".
 - `started_ms` is when a card first wanted a lookup. It's absent if the card never did.
 - Input is refused before any slot is sent if it has an unknown member or service, a repeated name,
-  a blank template, or an `optional_by_ms` or `start_by_ms` that's after the deadline.
+  a blank template, an `optional_by_ms` or a slot's `deadline_ms` that's after the layout's deadline,
+  or a `start_by_ms` that's after its slot's.
