@@ -9,7 +9,7 @@ pub data Layout {
   batch_window: Duration,         // How long a lookup may wait for others to join it.
   retry: Map<Text, RetryPolicy>,  // A service that isn't here gets no retries.
   slots: List<Slot>,
-} where optional_by <= deadline
+} where optional_by <= deadline and slots.all(slot => slot.deadline <= deadline)
 
 pub data RetryPolicy {
   after: Duration,  // How long a first call may stay open before its keys are due for a retry.
@@ -18,7 +18,7 @@ pub data RetryPolicy {
 
 pub type CallCount = Int where it >= 0
 
-pub data Slot { name: Text, cards: List<Card> }
+pub data Slot { name: Text, deadline: Duration, cards: List<Card> }
 
 pub type Card {
   pub readonly name: Text,
@@ -67,7 +67,7 @@ data LayoutJson is Json {
 
 data RetryJson { after_ms: Int, max_calls: CallCount }
 
-data SlotJson { name: Name, cards: List<CardJson> }
+data SlotJson { name: Name, deadline_ms: Int? = none, cards: List<CardJson> }
 
 data CardJson {
   name: Name,
@@ -93,7 +93,7 @@ pub fn read(source: [u8], services: Set<Text>) -> Layout {
     batch_window: Duration.from_ms(given.batch_window_ms),
     retry: read_retry(given.retry, given.deadline_ms, services),
     slots: given.slots.map(slot => {
-      read_slot(slot, deadline, services) catch e { fail e.inside("slot", slot.name) }
+      read_slot(slot, given.deadline_ms, services) catch e { fail e.inside("slot", slot.name) }
     }),
   }
 }
@@ -117,9 +117,15 @@ fn read_retry(
   policies
 }
 
-fn read_slot(given: SlotJson, deadline: Duration, services: Set<Text>) -> Slot {
+fn read_slot(given: SlotJson, layout_deadline_ms: Milliseconds, services: Set<Text>) -> Slot {
   refuse_repeats(given.cards.map(card => card.name), "cards")
 
+  deadline_ms = given.deadline_ms else layout_deadline_ms
+  if not (0 <= deadline_ms <= layout_deadline_ms) {
+    fail Invalid { message: "deadline_ms must be from 0 to the layout's deadline" }
+  }
+
+  deadline = Duration.from_ms(deadline_ms)
   var cards = List<Card>()
   for rank, card in given.cards {
     cards.push(
@@ -133,10 +139,10 @@ fn read_slot(given: SlotJson, deadline: Duration, services: Set<Text>) -> Slot {
     )
   }
 
-  Slot { name: given.name, cards }
+  Slot { name: given.name, deadline, cards }
 }
 
-// Spreads a slot's cards over the first half of the time, so that even the last has half of it.
+// Spreads a slot's cards over the first half of its time, so that even the last has half of it.
 fn usual_start(rank: Size, card_count: Size, deadline: Duration) -> Duration {
   require rank < card_count
 

@@ -38,6 +38,42 @@ test "a layout may set its own window, and its wait for optional fields up to th
   expect read_text(too_late) fails Invalid { message: "optional_by_ms is after the deadline" }
 }
 
+// The second slot has this deadline, and the last of its three cards has this start.
+fn read_hurried(deadline_ms: Int, start_by_ms: Int? = none) -> Layout {
+  source = `
+    {"deadline_ms": 400, "slots": [
+      {"name": "top", "cards": []},
+      {"name": "low", "deadline_ms": DEADLINE, "cards": [
+        {"name": "a", "required": {}}, {"name": "b", "required": {}},
+        {"name": "c", "required": {}, "start_by_ms": START}]}]}
+    `
+  read_text(source.replace("DEADLINE", "{deadline_ms}").replace("START", json.encode(start_by_ms)))
+}
+
+test "a slot's deadline is the layout's, or its own from 0 to that" {
+  ms = each(0, 1, 400)
+  expect read_hurried(ms).slots.map(slot => slot.deadline) == [400ms, Duration.from_ms(ms)]
+}
+
+test "any other deadline is refused, and its slot is named" {
+  expect read_hurried(each(Int.min_value(), -1, 401, Int.max_value())) fails Invalid {
+    message: `slot "low": deadline_ms must be from 0 to the layout's deadline`,
+  }
+}
+
+test "a slot's deadline sets when its cards start, but not the wait for optional fields" {
+  layout = read_hurried(200)
+  expect layout.slots[1].cards.map(card => card.start_by) == [0ms, 50ms, 100ms]
+  expect layout.optional_by == 300ms
+}
+
+test "a card can't start after its slot's deadline" {
+  expect read_hurried(200, start_by_ms: 200).slots[1].cards[2].start_by == 200ms
+  expect read_hurried(200, start_by_ms: 201) fails Invalid {
+    message: `slot "low": card "c": start_by_ms is after the deadline`,
+  }
+}
+
 fn read_retry_text(retry: Str) -> Map<Text, RetryPolicy> {
   read_text(`{"deadline_ms": 9, "slots": [], "retry": ` + retry + `}`).retry
 }

@@ -76,7 +76,7 @@ test "a reason names the slot that has the merchant, or the card that won" {
 }
 
 test "a service isn't blamed for a lookup that was never sent" {
-  layout = layout_of([[shop_card("a"), plain_card]])
+  layout = layout_of([[shop_card("a"), plain_card]], deadlines_ms: [0])
   var assembly = Assembly(Layout { ..layout, deadline: 0ms, optional_by: 0ms }, Map())
   _ = assembly.advance(0ms)
   expect explanations(assembly)[0]

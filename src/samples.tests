@@ -24,11 +24,13 @@ pub const reorder_card = `
 // A card that needs no data.
 pub const plain_card = `{"name": "plain", "required": {"title": "Explore"}}`
 
-// A layout with a deadline of 400 ms, whose slots are named s0, s1 and so on.
-pub fn layout_of(slots: List<List<Text>>) -> Layout {
+// A layout with a deadline of 400 ms, whose slots are named s0, s1 and so on. The first slots have
+// these deadlines of their own.
+pub fn layout_of(slots: List<List<Text>>, deadlines_ms: List<Int> = []) -> Layout {
   var members = List<Text>()
   for position, cards in slots {
-    members.push("\{\"name\": \"s{position}\", \"cards\": [{cards.join(", ")}]}")
+    deadline = deadlines_ms.get(position).map(ms => "\"deadline_ms\": {ms}, ") else ""
+    members.push("\{\"name\": \"s{position}\", {deadline}\"cards\": [{cards.join(", ")}]}")
   }
 
   source = "\{\"deadline_ms\": 400, \"slots\": [{members.join(", ")}]}"
