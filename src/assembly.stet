@@ -98,8 +98,8 @@ pub fn Assembly.advance(edit self, now: Duration) -> Duration? {
   @send_first_calls(plan, now)
   if not send_retries(edit @ledger, @screen.layout, plan, now) { return now }
 
-  var wake_at = @screen.layout.deadline
-  if now < @screen.layout.optional_by { wake_at = min(wake_at, @screen.layout.optional_by) }
+  var wake_at = @screen.cutoffs().filter(time => time > now).min()
+    else panic("the screen is finished once the layout's deadline has come")
   if plan.next_start is some(time) { wake_at = min(wake_at, time) }
   if @batcher.next_due() is some(time) { wake_at = min(wake_at, time) }
   if @ledger.next_due(now) is some(time) { wake_at = min(wake_at, time) }

@@ -41,6 +41,15 @@ test "with no replies, it wakes for each fallback and finishes at the deadline" 
   expect assembly.screen.sent[0].dropped is [:out_of_time(_), :out_of_time(_)]
 }
 
+test "it wakes for a slot's deadline, and doesn't hurry a batch for one" {
+  slots: List<List<Text>> = [[shop_card("a")], [shop_card("b"), shop_card("c")]]
+  var assembly = Assembly(layout_of(slots, deadlines_ms: [4, 120]), Map()), now = 0ms
+  while assembly.advance(now) is some(wake_at) { now = wake_at }
+  expect assembly.screen.sent.map(choice => choice.at) == [4ms, 120ms]
+  expect assembly.ledger.calls.map(record => record.sent_at) == [5ms, 65ms]
+  expect assembly.ledger.calls[0].call.keys == ["a", "b"]
+}
+
 test "a failed call or a missing record starts the fallback at once" {
   var assembly = Assembly(layout_of([[shop_card("a"), shop_card("b")]]), Map())
   _ = assembly.advance(0ms)
@@ -106,4 +115,12 @@ test "a card that misses a service's last retry falls back at once, and gets no 
   expect assembly.advance(65ms) == 65ms
   expect assembly.advance(65ms) == 70ms and assembly.retried() == ["a", "ann"]
   expect assembly.started.get(CardId { slot: 1, rank: 1 }) == 65ms
+}
+
+test "a slot that's held past its deadline by one above still gets retries" {
+  var layout = layout_of([[shop_card("a")], [shop_card("b")]], deadlines_ms: [400, 30])
+  layout.retry["shops"] = RetryPolicy { after: 60ms, max_calls: 2 }
+  var assembly = Assembly(layout, Map()), now = 0ms
+  while assembly.advance(now) is some(wake_at) { now = wake_at }
+  expect assembly.retried() == ["a", "b"]
 }

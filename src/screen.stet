@@ -57,6 +57,14 @@ pub fn Screen.new(take layout: Layout) -> Screen { Screen { layout, sent: [], me
 
 pub fn Screen.is_finished(self) -> Bool { @sent.size == @layout.slots.size }
 
+// The times at which some waiting ends, in no order. Some of them may have passed.
+pub fn Screen.cutoffs(self) -> List<Duration> {
+  var times = @layout.slots[@sent.size..].map(slot => slot.deadline)
+  times.push(@layout.optional_by)
+  times.push(@layout.deadline)
+  times
+}
+
 // Chooses for every slot that's settled, and stops at the first that has to wait.
 pub fn Screen.send_settled(edit self, answers: Answers, now: Duration) {
   // Nobody waits past the deadline.
@@ -98,7 +106,7 @@ pub fn Screen.reason_to_drop(self, progress: Progress) -> Drop? {
 
 // Returns none if the slot has to wait.
 fn Screen.choose(self, slot: Slot, answers: Answers, now: Duration) -> Choice? {
-  spec is_late = now >= @layout.deadline
+  spec is_late = now >= slot.deadline
   claim if result is some(choice) {
     is_fair(choice, slot, @sent, @layout, answers, now)
   } else {
@@ -118,9 +126,9 @@ fn Screen.choose(self, slot: Slot, answers: Answers, now: Duration) -> Choice? {
     if @reason_to_drop(progress) is some(drop) {
       dropped.push(drop)
     } else if progress.state is :ready(content) {
-      if content.may_gain_fields() and now < @layout.optional_by { return none }
+      if content.may_gain_fields() and now < min(@layout.optional_by, slot.deadline) { return none }
       return Choice { at: now, dropped, shown: content }
-    } else if progress.state is :waiting(lack) and now >= @layout.deadline {
+    } else if progress.state is :waiting(lack) and now >= slot.deadline {
       dropped.push(:out_of_time(lack))
     } else {
       return none
@@ -161,13 +169,13 @@ spec fn is_fair(
   choice.at == now
     and (every rank, drop in choice.dropped {
       slot.cards.get(rank) is some(card)
-        and is_deserved(drop, card, above, answers, now >= layout.deadline)
+        and is_deserved(drop, card, above, answers, now >= slot.deadline)
     })
     and if choice.shown is some(content) {
       slot.cards.get(choice.dropped.size) is some(card)
         and cards.assess(card, answers).state == :ready(content)
         and cards.is_content_of(card, content, answers)
-        and (now >= layout.optional_by or not awaits_a_field(content))
+        and (now >= layout.optional_by or now >= slot.deadline or not awaits_a_field(content))
     }
 }
 
@@ -192,7 +200,7 @@ spec fn is_deserved(
 
 // The slot's best remaining card is waiting for data, and still has time.
 pub spec fn Screen.must_wait(self, slot: Slot, answers: Answers, now: Duration) -> Bool {
-  now < @layout.deadline and any rank, card in slot.cards {
+  now < slot.deadline and any rank, card in slot.cards {
     @is_best_left(slot, rank, answers) and match cards.assess(card, answers).state {
       :waiting(_) => true
       :ready(content) => now < @layout.optional_by and awaits_a_field(content)

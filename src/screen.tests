@@ -91,3 +91,43 @@ test "a slot with no card to show is sent empty" {
   screen.send_settled(Map(), 400ms)
   expect screen.names() == ["-", "-"]
 }
+
+test "a slot waits until its own deadline, and leaves the others their time" {
+  slots: List<List<Text>> = [[shop_card("a"), plain_card], [shop_card("a")], [shop_card("a")]]
+  var screen = Screen(layout_of(slots, deadlines_ms: [200, 250]))
+  screen.send_settled(Map(), 200ms - 1us)
+  expect screen.sent.is_empty()
+
+  screen.send_settled(Map(), 200ms)
+  expect screen.names() == ["plain"] and screen.sent[0].dropped is [:out_of_time(_)]
+
+  screen.send_settled(Map(), 250ms)
+  expect screen.names() == ["plain", "-"]
+}
+
+test "an optional field is waited for until its cutoff or the slot's deadline, if that's first" {
+  (deadline_ms, cutoff) = each((200, 200ms), (300, 300ms), (350, 300ms))
+  var screen = Screen(layout_of([[samples.reorder_card, plain_card]], deadlines_ms: [deadline_ms]))
+  var answers = shop_answers([("m1", "m1")])
+  answers[samples.order] = found([("shop", "m1"), ("dish", "Soup")])
+  screen.send_settled(answers, cutoff - 1us)
+  expect screen.sent.is_empty()
+
+  screen.send_settled(answers, cutoff)
+  expect screen.names() == ["reorder"]
+}
+
+test "a slot whose deadline has passed goes right after those above it, with what has come" {
+  slots: List<List<Text>> = [
+    [shop_card("a")],
+    [shop_card("b"), plain_card],
+    [shop_card("c"), plain_card],
+  ]
+  var screen = Screen(layout_of(slots, deadlines_ms: [400, 100, 100]))
+  screen.send_settled(Map(), 100ms)
+  screen.send_settled(shop_answers([("b", "m2")]), 150ms)
+  expect screen.sent.is_empty()
+
+  screen.send_settled(shop_answers([("b", "m2"), ("a", "m1")]), 200ms)
+  expect screen.names() == ["a", "b", "plain"]
+}
