@@ -5,6 +5,8 @@
   without breaking rule 1 or rule 10, so it's sent as soon as those above it have been. It gets its
   best card as of then, even if the data came after its own deadline, and until then its cards still
   get lookups and retries. Should its cards be cut off at its deadline, or such a layout be refused?
+- Should an empty slot's line have `"fields":{}`? It used to, but a case in the ticket on slots'
+  deadlines shows it without, so now it doesn't. A card that's shown always has `fields`, even `{}`.
 
 ## Rules that must always hold
 1. A slot never changes once it's been sent, and slots arrive from the top down, each once.

@@ -86,7 +86,7 @@ fn excuse(name: Str, fact: Fact, asked: Set<Text>) -> Text? {
 data Pick {
   card: Text? = none,
   merchant: Text? = none,
-  fields: Map<Text, Text> = Map(),
+  fields: Map<Text, Text>? = none,
   verdicts: List<(Verdict, Text)> = [],
 }
 
@@ -131,10 +131,11 @@ fn World.settle(
 }
 
 fn Pick.show(edit self, rank: Int, facts: Facts, asked: Set<Text>) {
+  var fields = Map<Text, Text>()
   for values in [facts.required, facts.optional] {
     for name, fact in values {
       :known(text) = fact else continue
-      if name == "merchant" { @merchant = text } else { @fields[name] = text }
+      if name == "merchant" { @merchant = text } else { fields[name] = text }
     }
   }
 
@@ -144,6 +145,7 @@ fn Pick.show(edit self, rank: Int, facts: Facts, asked: Set<Text>) {
   reasons.append(facts.optional.filter_map((name, fact) => excuse(name, fact, asked)))
   @verdicts.push((:chosen, reasons.join("; ")))
   @card = "{rank}"
+  @fields = fields
 }
 
 // The best screen that these replies allow.

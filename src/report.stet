@@ -17,7 +17,7 @@ pub data SlotLine {
   at_ms: Int,
   card: Text? = none,
   merchant: Text? = none,
-  fields: Map<Text, Text> = Map(),
+  fields: Map<Text, Text>? = none,
 }
 
 pub type Verdict = chosen | failed | ruled_out | out_of_time | outranked
@@ -57,9 +57,10 @@ pub fn slot_line(slot: Slot, choice: Choice) -> Line {
       slot.cards.get(choice.dropped.size) is some(winner)
         and line.card == winner.name
         and line.merchant == shown.merchant
-        and identical(line.fields, shown.fields)
+        and line.fields is some(fields)
+        and identical(fields, shown.fields)
     } else {
-      line.card is none and line.merchant is none and line.fields.is_empty()
+      line.card is none and line.merchant is none and line.fields is none
     }
 
   content = choice.shown else return :slot(SlotLine { slot: slot.name, at_ms: choice.at.ms() })

@@ -38,7 +38,13 @@ test "a slot's line has its card, or only its name if it's empty" {
       `
       + "\n"
   expect slot_line(screen.layout.slots[1], screen.sent[1]).printed()
-    == `{"type":"slot","slot":"s1","at_ms":45,"fields":{}}` + "\n"
+    == `{"type":"slot","slot":"s1","at_ms":45}` + "\n"
+}
+
+test "a card that has no fields is still shown with that member" {
+  screen = assemble([[`{"name": "bare", "required": {}}`]]).screen
+  expect slot_line(screen.layout.slots[0], screen.sent[0]).printed()
+    == `{"type":"slot","slot":"s0","at_ms":0,"card":"bare","fields":{}}` + "\n"
 }
 
 fn explanations(assembly: Assembly) -> List<Text> {
