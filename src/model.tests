@@ -4,7 +4,8 @@ import sim
 import ./batches { Call }
 import ./report { CallLine, CallOutcome, CardLine, DoneLine, Verdict }
 import ./worlds {
-  Candidate, Output, Pause, Service, Source, World, crowded_world, deadline_ms, retrying_world,
+  Candidate, Output, Pause, Service, Source, World, crowded_world, deadline_ms, hurried_world,
+  retrying_world,
 }
 
 // How each query has ended, by a name such as "a/1". One that isn't here has had no reply.
@@ -110,6 +111,7 @@ fn World.settle(
   now_ms: Int,
   asked: Set<Text> = Set(),
 ) -> Pick? {
+  has_time = now_ms < @slot_deadline_ms(above.size)
   var pick = Pick {}
   for rank, card in @slots[above.size] {
     facts = @facts(card, replies)
@@ -118,10 +120,10 @@ fn World.settle(
     } else if facts.objection(above) is some(objection) {
       pick.verdicts.push(objection)
     } else if facts.required.filter_map((name, fact) => excuse(name, fact, asked)) is [why, ..] {
-      if now_ms < deadline_ms { return none }
+      if has_time { return none }
       pick.verdicts.push((:out_of_time, why))
     } else {
-      is_patient = now_ms < @optional_cutoff_ms()
+      is_patient = has_time and now_ms < @optional_cutoff_ms()
       if is_patient and facts.optional.any((_, fact) => fact is :awaited(_)) { return none }
       pick.show(rank, facts, asked)
     }
@@ -304,9 +306,14 @@ fn World.check(self, output: Output) {
     expect allowed.has(picks[position])
   }
 
-  // No later reply would have changed a winner.
-  best = @best_picks(@replies_by(output.calls, Int.max_value()))
-  expect picks.map(pick => pick.card) == best.map(pick => pick.card)
+  // No later reply would have changed a winner, unless its slot's own deadline cut a card off.
+  all_replies = @replies_by(output.calls, Int.max_value())
+  for position, pick in picks {
+    is_hurried = @slot_deadline_ms(position) < deadline_ms
+    if is_hurried and pick.verdicts.any(((verdict, _)) => verdict is :out_of_time) { continue }
+    expect @settle(picks[..position], all_replies, deadline_ms) is some(best)
+      and best.card == pick.card
+  }
 }
 
 // At any speed, the screen is the best that the answers allow.
@@ -390,7 +397,9 @@ fn World.check_start(self, output: Output, position: Int, rank: Int) {
     }
   }
 
-  if line.verdict is :out_of_time { expect (line.started_ms else deadline_ms) <= start_by_ms }
+  if line.verdict is :out_of_time {
+    expect (line.started_ms else @slot_deadline_ms(position)) <= start_by_ms
+  }
 }
 
 // The queries that are needed by the slots below `sent`, with the most urgent first.
@@ -487,6 +496,7 @@ fn check_with_pause(world: World, pause: Pause) {
 fn check_best_possible(given: World) {
   sim.set_max_delay(0ms)
   var world = World { ..given, optional_by_ms: none, batch_window_ms: none }
+  for edit own in world.own_deadlines_ms { own = own.map(ms => (ms + deadline_ms) / 2) }
   for edit cards in world.slots {
     for edit card in cards { card.start_by_ms = card.start_by_ms.map(ms => ms / 2) }
   }
@@ -544,4 +554,19 @@ test "the rules for retries hold when calls are lost or late, in any order" (see
 
 test "a pause at any time loses no reply to a retry" (seed: u16, pause: Pause) {
   check_with_pause(retrying_world(seed), pause)
+}
+
+test "a screen whose slots have their own deadlines matches the model" {
+  world = hurried_world(each(0..1000))
+  check_at_any_speed(world)
+  check_best_possible(world)
+}
+
+test "each retry is the model's when slots have their own deadlines" {
+  check_every_retry(hurried_world(each(0..1000)))
+}
+
+test "slots' own deadlines hold when calls are lost or late, in any order" (seed: u16) {
+  world = hurried_world(seed)
+  world.check(simulate(() => world.assemble()))
 }

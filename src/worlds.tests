@@ -47,7 +47,7 @@ pub data Candidate {
   chain: Chain,
   has_merchant: Bool,
   extras: Extras,
-  start_by_ms: Time?,
+  start_by_ms: Time?,  // In a slot with an earlier deadline, this shrinks in proportion.
 }
 
 // With no key of its own, it's looked up by the card's merchant. If it quotes the title, its text
@@ -64,15 +64,24 @@ pub data World {
   slots: Slots,
   optional_by_ms: Time?,
   batch_window_ms: Time?,
+  own_deadlines_ms: [Time?; 5] = [none; 5],  // By slot.
+}
+
+pub fn World.slot_deadline_ms(self, position: Int) -> Int {
+  @own_deadlines_ms[position] else deadline_ms
 }
 
 pub fn World.optional_cutoff_ms(self) -> Int { @optional_by_ms else deadline_ms * 3 / 4 }
 
+fn World.own_start_ms(self, position: Int, rank: Int) -> Int? {
+  (try @slots[position][rank].start_by_ms) * @slot_deadline_ms(position) / deadline_ms
+}
+
 // The default is README.md's. It's rounded up, as timers count whole milliseconds.
 pub fn World.start_by_ms(self, position: Int, rank: Int) -> Int {
-  cards = @slots[position]
-  if cards[rank].start_by_ms is some(ms) { return ms }
-  if rank == 0 { 0 } else { (deadline_ms / 2 * rank).ceil_div(cards.size - 1) }
+  if @own_start_ms(position, rank) is some(ms) { return ms }
+  if rank == 0 { return 0 }
+  (@slot_deadline_ms(position) * rank).ceil_div(2 * (@slots[position].size - 1))
 }
 
 pub fn Service.next(self, key: Int) -> Int { (key + @shift) % 3 }
@@ -134,7 +143,7 @@ fn lookup_json(name: Str, source: Source, key: Str) -> Text {
   json.object().put("name", name).put("service", source.name).put("key", key).finish()
 }
 
-fn Candidate.json(self, rank: Int) -> Text {
+fn Candidate.json(self, rank: Int, start_by_ms: Int?) -> Text {
   var lookups = List<Text>(), key = "{@key}", title = "plain", merchant = "{@key}"
   for hop, source in @chain {
     lookups.push(lookup_json("l{hop}", source, key))
@@ -154,7 +163,7 @@ fn Candidate.json(self, rank: Int) -> Text {
 
   """
     \{"name": "{rank}", "lookups": [{lookups.join(",")}], "required": {json.encode(required)},
-     "optional": {json.encode(optional)}, "start_by_ms": {json.encode(@start_by_ms)},
+     "optional": {json.encode(optional)}, "start_by_ms": {json.encode(start_by_ms)},
      "merchant": {if @has_merchant { json.quote(merchant) } else { "null" }}}
     """
 }
@@ -162,8 +171,10 @@ fn Candidate.json(self, rank: Int) -> Text {
 fn World.layout_json(self) -> Text {
   var slots = List<Text>()
   for position, cards in @slots {
-    members = List.filled_by(cards.size, rank => cards[rank].json(rank))
-    slots.push("\{\"name\": \"{position}\", \"cards\": [{members.join(",")}]}")
+    members =
+      List.filled_by(cards.size, rank => cards[rank].json(rank, @own_start_ms(position, rank)))
+    deadline = @own_deadlines_ms[position].map(ms => "\"deadline_ms\": {ms}, ") else ""
+    slots.push("\{\"name\": \"{position}\", {deadline}\"cards\": [{members.join(",")}]}")
   }
 
   var times = "\"deadline_ms\": {deadline_ms}"
@@ -299,6 +310,14 @@ pub fn retrying_world(seed: Int) -> World {
     }
   }
 
+  world
+}
+
+// A crowded world, with retries or without, in which most slots have deadlines of their own.
+pub fn hurried_world(seed: Int) -> World {
+  var world = if seed % 2 == 0 { crowded_world(seed) } else { retrying_world(seed) }
+  var rng = random.new(seed + 2_000_000)
+  for edit own in world.own_deadlines_ms { own = Time.of(25 * rng.below(22)) }
   world
 }
 
