@@ -98,6 +98,7 @@ pub fn Assembly.advance(edit self, now: Duration) -> Duration? {
   @send_first_calls(plan, now)
   if not send_retries(edit @ledger, @screen.layout, plan, now) { return now }
 
+  // Even a slot that's held up from above gets a wake, so that the worker notices if it's late.
   var wake_at = @screen.cutoffs().filter(time => time > now).min()
     else panic("the screen is finished once the layout's deadline has come")
   if plan.next_start is some(time) { wake_at = min(wake_at, time) }

@@ -2,7 +2,7 @@
 // time, follows each chain of lookups by hand, and calls none of the program's code.
 import sim
 import ./batches { Call }
-import ./report { CallLine, CallOutcome, CardLine, DoneLine, Verdict }
+import ./report { CallLine, CallOutcome, CardLine, DoneLine, SlotLine, Verdict }
 import ./worlds {
   Candidate, Output, Pause, Service, Source, World, crowded_world, deadline_ms, hurried_world,
   retrying_world,
@@ -476,11 +476,20 @@ fn check_with_pause(world: World, pause: Pause) {
   output = simulate(only: [], () => world.assemble(pause))
   world.check(output)
 
-  for cutoff_ms in [world.optional_cutoff_ms(), deadline_ms] {
+  // Each time at which some waiting ends, and the slots that it applies to.
+  var cutoffs: List<(Int, [SlotLine])> = [
+    (world.optional_cutoff_ms(), output.slots),
+    (deadline_ms, output.slots),
+  ]
+  for position in 0..world.slots.size {
+    cutoffs.push((world.slot_deadline_ms(position), output.slots[position..position + 1]))
+  }
+
+  for (cutoff_ms, slots) in cutoffs {
     // To the worker, a pause that ends at that very instant looks like waking on time.
     if pause.from_ms + pause.length_ms == cutoff_ms { continue }
 
-    settled = output.slots.first_where(line => line.at_ms >= cutoff_ms) else continue
+    settled = slots.first_where(line => line.at_ms >= cutoff_ms) else continue
     for call in output.calls {
       // A call that's sent just as the pause begins may not reach its service until it ends.
       asked_ms = call.sent_ms + if call.sent_ms == pause.from_ms { pause.length_ms } else { 0 }
@@ -569,4 +578,8 @@ test "each retry is the model's when slots have their own deadlines" {
 test "slots' own deadlines hold when calls are lost or late, in any order" (seed: u16) {
   world = hurried_world(seed)
   world.check(simulate(() => world.assemble()))
+}
+
+test "a pause over a slot's deadline loses no reply" (seed: u16, pause: Pause) {
+  check_with_pause(hurried_world(seed), pause)
 }

@@ -4,9 +4,9 @@ import queue { Queue }
 import tasks
 import ./assembly { Assembly }
 import ./batches { Call }
-import ./layout { Layout }
 import ./ledger { Reply }
 import ./report
+import ./screen { Screen }
 import ./services { Attempt, Services }
 
 data Job { number: Size, call: Call, attempt: Attempt }
@@ -49,7 +49,7 @@ fn coordinate(take assembly: Assembly, shows_times: Bool) {
   start = Clock.monotonic()
   var now = 0s
   while step(edit assembly, now, shows_times) is some(wake_at) {
-    now = wait_for_replies(assembly.screen.layout, start, wake_at)
+    now = wait_for_replies(assembly.screen, start, wake_at)
     if tasks.is_canceled() { return }  // The output was lost, and `run` fails with the reason.
 
     for arrival in queue.drain(arrivals) { assembly.receive(arrival.number, arrival.reply, now) }
@@ -59,23 +59,22 @@ fn coordinate(take assembly: Assembly, shows_times: Bool) {
 }
 
 // Waits until there's a reply or `wake_at` comes, and returns the time.
-fn wait_for_replies(layout: Layout, start: MonotonicTime, wake_at: Duration) -> Duration {
+fn wait_for_replies(screen: Screen, start: MonotonicTime, wake_at: Duration) -> Duration {
   // If the step ran past `wake_at`, the wait ends at once, so the others get their turn first.
   _ = tasks.sleep(0s)
   _ = tasks.limit_waits(start + wake_at - Clock.monotonic(), () => queue.wait_for_item(arrivals))
 
   // With retries, any wake may be for one. A timer that's less than 1 ms late is on time.
-  var cutoffs: List<Duration> = [layout.optional_by, layout.deadline]
-  if not layout.retry.is_empty() { cutoffs.insert(0, wake_at + 999us) }
+  var cutoffs = screen.cutoffs()
+  if not screen.layout.retry.is_empty() { cutoffs.push(wake_at + 999us) }
 
   // If this task wakes late, it may be ahead of calls that ended in time, and mustn't give up on
   // them. A short sleep lets them finish, but one of 0s doesn't wait for timers that are overdue.
-  var now = Clock.monotonic() - start
-  for cutoff in cutoffs {
-    if wake_at <= cutoff < now {
-      _ = tasks.sleep(1us)
-      now = Clock.monotonic() - start
-    }
+  var since = wake_at, now = Clock.monotonic() - start
+  while cutoffs.any(cutoff => since <= cutoff < now) {
+    _ = tasks.sleep(1us)
+    since = now  // It sleeps again only if another cutoff has passed meanwhile.
+    now = Clock.monotonic() - start
   }
 
   now

@@ -1,6 +1,6 @@
 import json
 import sim
-import ./layout { RetryPolicy }
+import ./layout { Layout, RetryPolicy }
 import ./report { Line, SlotLine }
 import ./samples { layout_of, plain_card, shop_card }
 
@@ -81,25 +81,37 @@ test "with hundreds of calls that end in any order, each slot is written once" {
   }
 }
 
-test "a pause wastes no retry on a call that ended in time" {
+// Returns what's printed if the program is paused from 20 ms to 120 ms.
+fn assemble_with_pause(layout: Layout) -> Text {
   sim.set_max_delay(0ms)
-  var layout = layout_of([[shop_card("m1")], [shop_card("m2")]])
-  layout.retry["shops"] = RetryPolicy { after: 60ms, max_calls: 2 }
+  var printed = ""
   with Services = services.read_stand_ins(stand_ins) {
-    var printed = ""
     _ = simulate(
       only: [],
       () => tasks.all(
         () => run(Assembly(layout, Map.of_pairs([("shops", 1)])), text => printed.add(text)),
         () => {
-          _ = tasks.sleep(20ms)  // Both calls have been sent, and they end at 40 ms.
+          _ = tasks.sleep(20ms)  // The calls to shops have been sent, and they end at 40 ms.
           sim.block_core(100ms)
         },
       ),
     )
-
-    expect printed.lines().last() == `{"type":"done","slots":2,"empty_slots":0,"calls":2,"keys":2}`
   }
+
+  printed
+}
+
+test "a pause wastes no retry on a call that ended in time" {
+  var layout = layout_of([[shop_card("m1")], [shop_card("m2")]])
+  layout.retry["shops"] = RetryPolicy { after: 60ms, max_calls: 2 }
+  expect assemble_with_pause(layout).lines().last()
+    == `{"type":"done","slots":2,"empty_slots":0,"calls":2,"keys":2}`
+}
+
+test "a pause over a slot's deadline loses no answer, even if a slot above has more time" {
+  layout = layout_of([[shop_card("m1")], [shop_card("m2")]], deadlines_ms: [each(50, 400), 60])
+  expect assemble_with_pause(layout).lines().last()
+    == `{"type":"done","slots":2,"empty_slots":0,"calls":2,"keys":2}`
 }
 
 type Lost {}
