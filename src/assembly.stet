@@ -54,6 +54,12 @@ pub fn Assembly.advance(edit self, now: Duration) -> Duration? {
     now < @screen.layout.deadline and wake_at <= @screen.layout.deadline
   }
 
+  // No slot holds up the screen past its own deadline, and no slot's deadline is slept through.
+  claim if @screen.layout.slots.get(@screen.sent.size) is some(slot) { now < slot.deadline }
+  claim if result is some(wake_at) {
+    every slot in @screen.layout.slots[@screen.sent.size..] { not (now < slot.deadline < wake_at) }
+  }
+
   // A key fails just when no call can answer it, and nobody sleeps on one that's lost.
   claim @ledger.has_given_up(old @ledger, now)
   claim if result is some(wake_at) and wake_at > now {

@@ -45,6 +45,13 @@ pub type Screen {
     }
   }
 
+  // No card runs out of time before its own slot's deadline.
+  claim every position, choice in @sent {
+    every drop in choice.dropped {
+      if drop is :out_of_time(_) { choice.at >= @layout.slots[position].deadline }
+    }
+  }
+
   // `merchants` says exactly what the sent slots show.
   claim every position, choice in @sent {
     if merchant_of(choice) is some(merchant) { @merchants.get(merchant) == position }
