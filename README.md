@@ -35,7 +35,7 @@ and 3 if the output was lost.
 | `optional_by_ms` | When cards stop waiting for optional fields. The default is 3/4 of the deadline. |
 | `batch_window_ms` | How long a lookup waits for others to join it. The default is 5. |
 | `retry` | By service, when to ask again. See Retries, below. |
-| `slots` | From the top down. Each has a `name`, and its `cards` from best to worst. |
+| `slots` | From the top down. Each has a `name`, and its `cards` from best to worst. It may have a `deadline_ms` too. See A slot's own deadline, below. |
 
 | Member of a card | Meaning |
 |-|-|
@@ -44,7 +44,7 @@ and 3 if the output was lost.
 | `required` | The fields that it can't be shown without, by name. |
 | `optional` | Any fields that are left out if they're missing or late. |
 | `merchant` | Its merchant's id, if it has one. |
-| `start_by_ms` | The latest that its lookups start, even if a higher card is still waiting. By default a slot's cards are spread evenly over the first half of the deadline. |
+| `start_by_ms` | The latest that its lookups start, even if a higher card is still waiting. It can't be after its slot's deadline. By default a slot's cards are spread evenly over the first half of that. |
 
 Keys, fields and merchants are templates. `{shop.name}` is the field `name` of the record that the
 lookup `shop` returns, and `{{` and `}}` are plain braces. A key may use earlier lookups of its
@@ -52,6 +52,20 @@ card, which is how one answer leads to further lookups.
 
 A fallback starts early if the card above it had its turn and was dropped. It doesn't start at all
 below a card that's ready and whose merchant no slot above can take.
+
+## A slot's own deadline
+A slot that should be quick rather than best can have its own `deadline_ms`, from 0 to the layout's,
+and counted from the same start. A slot without one has the layout's.
+
+    {"name": "ride", "deadline_ms": 200, "cards": [...]}
+
+- When it comes, the slot is sent with its best card that can be shown, or empty. Better cards that
+  were still waiting are `out_of_time`. Optional fields are waited for until then or
+  `optional_by_ms`, whichever is first.
+- Open calls stay open, and other slots may use their answers. Batches, retries and the default for
+  `optional_by_ms` go by the layout's deadline, which is what "the deadline" means on this page.
+- Slots still arrive from the top down, so for a slot to be quick, those above it have to be too. If
+  they hold it past its deadline, it's sent right after them, with its best card as of then.
 
 ## Retries
 One hanging key holds up every key in its call. The layout can give such keys a second chance:
@@ -96,18 +110,20 @@ cover every layout, and any replies in any order. The numbers are those of the r
 | 1 | Slots are settled from the top down, and no later time or reply changes one. A slot's line has the winner's name and content. Each step of the worker queues each new slot's own line, once. | Writing the lines as JSON, in order, and that the worker keeps to one assembly. |
 | 2 | No two slots have the same merchant id, and a slot's id is the one that its card's own lookups give. | |
 | 3 | A chosen card has all of its required fields. Each field's text is its template, filled in from the card's own lookups, each with its own service and key. | Parsing templates, and refusing a card with two fields of one name. |
-| 4 | A card is passed over only if one of its own lookups can't give data that it requires, a slot above shows its merchant, or it's still waiting at the deadline. The lookups that the card holding up the screen could make have all been sent, or are in a batch. A batch is due within `batch_window_ms`, and within half of the time that was left. | When other cards start, that a batch waits for its whole window, and that the worker passes on the replies that came in time, even if it wakes late. |
-| 5 | Once it's told that the deadline has come, it settles every slot. It never asks to sleep past the deadline, `optional_by_ms`, a batch's time, or the moment when a call that could be retried becomes late. | The clock, the sleeping, and abandoning open calls. |
+| 4 | A card is passed over only if one of its own lookups can't give data that it requires, a slot above shows its merchant, or it's still waiting once its slot's deadline has come. The lookups that the card holding up the screen could make have all been sent, or are in a batch. A batch is due within `batch_window_ms`, and within half of the time that was left until the layout's deadline. | When other cards start, that a batch waits for its whole window, and that the worker passes on the replies that came in time, even if it wakes late. |
+| 5 | Once it's told that the deadline has come, it settles every slot. Once a slot's own has come, it settles that slot as soon as those above it are settled. It never asks to sleep past the deadline, an unsent slot's deadline that's ahead, `optional_by_ms`, a batch's time, or the moment when a call that could be retried becomes late. | The clock, the sleeping, and abandoning open calls. |
 | 6 | Its calls ask a service for a key at most twice, or once if the service has no `retry`. The second call is a retry, and no service gets more than `max_calls` of those. No call is empty or over the limit that it was given. Each step of the worker queues each new call once, with its own service and keys. | Reading the limits and `retry`, and that the services get just those calls. |
 | 7 | The trace has one line for each card and each call, in order, with the verdict or outcome that it really had. `ruled_out` names the slot that shows the merchant, `outranked` names the winner, and `retry_of` gives the key's first call. | The words of the other reasons, `started_ms`, the totals and `--no-times`. |
 | 8 | A key is failed just when all of its calls have failed and it can't be retried: it has been already, its service has no retries left, or the deadline has come. The assembly doesn't sleep before it has failed such a key. | |
 | 9 | A key's answer is the first that one of its own calls gave. It never changes, and no later call asks for that key. | |
+| 10 | A slot with an `out_of_time` card was settled at or after its own deadline. | Reading each slot's `deadline_ms`, or its default. |
 
 These are proved too:
 - A retry has one key, and is sent only once that key is due, and before the deadline. That just the
   needed keys are retried, at once and in order, is only tested.
 - The next slot is held back only while its best remaining card is waiting for data.
-- An optional field is left out only if it can't come, or hasn't come and `optional_by_ms` has.
+- An optional field is left out only if it can't come, or hasn't come and `optional_by_ms` or its
+  slot's deadline has.
 - Following a card's lookups and filling in its templates never panics.
 
 The other claims are about calls that return, so it's only tested that the rest of the program
@@ -118,5 +134,5 @@ Reading the two files, the stand-in services and the tasks are only tested. The 
 generated screens with a plain model, which gives each slot's content and each card's verdict and
 reason, also with lost and late calls. Without those faults, it checks when slots are settled and
 lookups are sent, too, and gives each retry and its time. Other tests pause the whole program while
-calls are open. Scripts run the built program on 50,000 cards, with 10,000 retries, and through a
-real pause.
+calls are open. Scripts run the built program on 50,000 cards, with 10,000 retries, with 10,000
+slots that have their own deadlines, and through real pauses.
