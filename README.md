@@ -102,37 +102,49 @@ The second file has an object for each service, by name.
 | `down` | If it's true, every call fails. |
 
 ## What's proved and what's tested
-The proofs are about the assembler's core, `Assembly`, which is told the time and the replies. They
-cover every layout, and any replies in any order. The numbers are those of the rules in NOTES.md.
+The proofs are about the assembler's core, which is told the time and the replies, and decides which
+slots and calls to send and when to wake. They cover every layout, and any replies in any order.
+
+Every rule also depends on the code around that core, which is only tested. That code:
+- reads and checks the two files, with their templates, limits and defaults;
+- keeps one core for the whole screen, reads the clock for it, and wakes it on time;
+- makes each call once, passes on its reply, and abandons it if the screen is finished;
+- prints each line once, in order, as JSON.
+
+The numbers are those of the rules in NOTES.md.
 
 | Rule | Proved | Only tested |
 |-|-|-|
-| 1 | Slots are settled from the top down, and no later time or reply changes one. A slot's line has the winner's name and content. Each step of the worker queues each new slot's own line, once. | Writing the lines as JSON, in order, and that the worker keeps to one assembly. |
-| 2 | No two slots have the same merchant id, and a slot's id is the one that its card's own lookups give. | |
-| 3 | A chosen card has all of its required fields. Each field's text is its template, filled in from the card's own lookups, each with its own service and key. | Parsing templates, and refusing a card with two fields of one name. |
-| 4 | A card is passed over only if one of its own lookups can't give data that it requires, a slot above shows its merchant, or it's still waiting once its slot's deadline has come. The lookups that the card holding up the screen could make have all been sent, or are in a batch. A batch is due within `batch_window_ms`, and within half of the time that was left until the layout's deadline. | When other cards start, that a batch waits for its whole window, and that the worker passes on the replies that came in time, even if it wakes late. |
-| 5 | Once it's told that the deadline has come, it settles every slot. Once a slot's own has come, it settles that slot as soon as those above it are settled. It never asks to sleep past the deadline, an unsent slot's deadline that's ahead, `optional_by_ms`, a batch's time, or the moment when a call that could be retried becomes late. | The clock, the sleeping, and abandoning open calls. |
-| 6 | Its calls ask a service for a key at most twice, or once if the service has no `retry`. The second call is a retry, and no service gets more than `max_calls` of those. No call is empty or over the limit that it was given. Each step of the worker queues each new call once, with its own service and keys. | Reading the limits and `retry`, and that the services get just those calls. |
-| 7 | The trace has one line for each card and each call, in order, with the verdict or outcome that it really had. `ruled_out` names the slot that shows the merchant, `outranked` names the winner, and `retry_of` gives the key's first call. | The words of the other reasons, `started_ms`, the totals and `--no-times`. |
-| 8 | A key is failed just when all of its calls have failed and it can't be retried: it has been already, its service has no retries left, or the deadline has come. The assembly doesn't sleep before it has failed such a key. | |
+| 1 | Slots are settled from the top down, and no later time or reply changes one. The line that's made for a slot has its winner's name and content. | |
+| 2 | No two slots show the same merchant id. A card's id comes from its own template and lookups. | |
+| 3 | A chosen card has all of its required fields. Each is its template, filled in from the card's own lookups. | |
+| 4 | A card loses to a lower one only if data that it requires can't come, a slot above shows its merchant, or it's still waiting once its slot's deadline has come. The card that holds up the screen has each lookup sent or batched as soon as its key is known. | When other cards start their lookups. |
+| 5 | When the layout's deadline comes, every slot is settled. When a slot's own comes, it's settled as soon as those above it are. | |
+| 6 | A service is asked for a key at most twice, or once if it has no `retry`. It gets at most `max_calls` retries. No call is empty or over `max_batch`. | |
+| 7 | The trace has one line for each card and each call, in order, with its verdict or outcome. `ruled_out` names the slot that shows the merchant, `outranked` names the winner, and `retry_of` gives the key's first call. | The words of the other reasons, `started_ms`, a first call's `sent_ms`, the totals and `--no-times`. |
+| 8 | A lookup fails as soon as all of its calls have failed and it can't be retried, and no sooner. It can't be retried if it has been already, its service has no retries left, or the deadline has come. | |
 | 9 | A key's answer is the first that one of its own calls gave. It never changes, and no later call asks for that key. | |
-| 10 | A slot with an `out_of_time` card was settled at or after its own deadline. | Reading each slot's `deadline_ms`, or its default. |
+| 10 | No card is `out_of_time` before its slot's deadline. | |
 
 These are proved too:
-- A retry has one key, and is sent only once that key is due, and before the deadline. That just the
-  needed keys are retried, at once and in order, is only tested.
+- A retry has one key, and is sent before the deadline. Its first call has failed, or is still open
+  `after_ms` after its `sent_ms`. But that time can be too early, and then so can the retry (see
+  REVIEWS.md). It's only tested that needed keys do get retried, at once and in order, and no others.
 - The next slot is held back only while its best remaining card is waiting for data.
-- An optional field is left out only if it can't come, or hasn't come and `optional_by_ms` or its
-  slot's deadline has.
-- Following a card's lookups and filling in its templates never panics.
+- An optional field is left out only if it can't come, or is still missing once `optional_by_ms` or
+  its slot's deadline has come.
+- A batch is due within `batch_window_ms`, and within half of the time that was left until the
+  deadline. It's only tested that it waits that long for other keys.
+- The core never asks to sleep through the deadline, an unsent slot's deadline, `optional_by_ms`, or
+  the time when a batch or a retry becomes due.
+- Following a card's lookups and filling in its templates never panics. It's only tested that the
+  rest of the program doesn't panic or hang.
 
-The other claims are about calls that return, so it's only tested that the rest of the program
-doesn't panic or hang. The proofs assume the standard library's claims, and that memory doesn't run
-out. That a reply is for a call that's still open is checked at run time, and so is the input.
+The proofs assume the standard library's claims, and that memory doesn't run out. Each reply is
+checked at run time to be for a call that's still open.
 
-Reading the two files, the stand-in services and the tasks are only tested. The tests compare
-generated screens with a plain model, which gives each slot's content and each card's verdict and
-reason, also with lost and late calls. Without those faults, it checks when slots are settled and
-lookups are sent, too, and gives each retry and its time. Other tests pause the whole program while
-calls are open. Scripts run the built program on 50,000 cards, with 10,000 retries, with 10,000
-slots that have their own deadlines, and through real pauses.
+The tests compare generated screens with a plain model, which gives each slot's content and each
+card's verdict and reason, also with lost and late calls. Without those faults, it also checks when
+each slot is settled, and when each lookup and retry is sent. Other tests cover the stand-in services,
+and pause the whole program while calls are open. Scripts run the built program on 50,000 cards, with
+10,000 retries, with 10,000 slots that have their own deadlines, and through real pauses.
