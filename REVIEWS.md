@@ -68,3 +68,48 @@ In a scratch copy, each of these slips passed all 144 claims, and failed the tes
 - Every first call is recorded as sent at 0 ms, so that retries go early.
 - When several slots are settled together, the first one's line is queued in place of each.
 - No ordinary key is ever retried.
+
+## 2027-01-08, at 75e3d7a
+I found no new bug. The one above is still open, and shows on smaller layouts than it says.
+
+Tried on the built program, where the first review hadn't looked:
+- 3,000 random screens, 1,534 of them with retries, against a separate simulator of README.md and
+  NOTES.md. It predicts each slot's content and time, each verdict, and each call's keys, time and
+  outcome. All matched, with times within 9 ms. I left out screens with unrelated events under 7 ms
+  apart, and tried ties separately.
+- Calls that fail together, pauses that end before `after_ms`, and six runs each of 500 screens.
+- Slots' deadlines 1 ms apart, also on a crowded core, and how soon a settled slot reaches the reader.
+  With 200 slots on an idle machine they were at most 1 ms late, and with 10,000, up to 57 ms.
+- Answers due 1 ms before the deadline or a retry, and 300,000 calls open at once.
+- Swapped files, one file twice, the program's own output as input, a BOM, CRLF, nulls, Unicode
+  blanks, and records that look like templates. Closed or read-only output, and signals.
+
+### More on the bug above: it needs neither a pause nor 100,000 slots
+Take 5,000 slots that each ask for a key of their own, with a plain fallback. Give the layout a
+deadline of 100 ms, and the service `"latency_ms": 80, "max_batch": 1` and a record for every key.
+
+**The right answer** is every slot's first card, since each call has `sent_ms` 0 and is due at 80 ms.
+
+**What it did,** in 13 runs of 20: between 65 and 1,626 slots fell back, as their lookups "didn't
+arrive in time". With 1,000 slots and a latency of 95 ms it was 5 runs of 20, and with 500 slots and
+97 ms, 3 of 20.
+
+### For the owner to decide
+These follow the rules as they're written, so they aren't bugs. Each has a deadline of 400 ms, and a
+20 ms service with `max_calls` 1.
+
+1. **Should a retry go to a card that the budget can't save?** The top slot's card requires `a` and
+   `b`, and a lower slot's requires `c`. Their shared call fails. The retry went to `a`, `b` failed
+   at that same moment, and both slots were empty. Retrying `c` would have filled the lower one.
+2. **Should a retry go to a card whose merchant is sure to be taken?** While the top slot waited, the
+   second was ready with `deli`, and nothing above could take that. The third slot's `deli` card still
+   got the retry, and was then ruled out. The fourth slot needed that retry, and was empty.
+3. **Should calls that are due to fail together count as failing together?** With `max_batch` 1, 300
+   slots each have an optional key, and a last slot requires one. Every first call fails, and all have
+   `sent_ms` 0. But the first ended at 21 ms and the last at 22, so an optional key got the retry, and
+   the last slot was empty in 199 runs of 200. With 200 such slots it was 42 of 200, and with 10 it
+   never happened in 1,500.
+
+Also, `--no-times` doesn't always make two runs the same, since events that are due together can come
+in either order. With round times, about 3% of screens had different traces within six runs. Their
+slots never differed, and README.md's two examples gave the same output 500 times each.
