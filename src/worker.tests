@@ -114,6 +114,22 @@ test "a pause over a slot's deadline loses no answer, even if a slot above has m
     == `{"type":"done","slots":2,"empty_slots":0,"calls":2,"keys":2}`
 }
 
+test "a pause just as the first line is read loses no answer, and wastes no retry" {
+  sim.set_max_delay(0ms)
+  var layout = layout_of([[plain_card], [shop_card("m1")]], deadlines_ms: [200, 200])
+  layout.retry["shops"] = RetryPolicy { after: 60ms, max_calls: 1 }
+  pause = each(100ms, 250ms)
+  var printed = ""
+  with Services = services.read_stand_ins(stand_ins) {
+    simulate(only: [], () => run(Assembly(layout, Map.of_pairs([("shops", 1)])), text => {
+      if printed.is_empty() { sim.block_core(pause) }
+      printed.add(text)
+    }))
+  }
+
+  expect printed.lines().last() == `{"type":"done","slots":2,"empty_slots":0,"calls":1,"keys":1}`
+}
+
 type Lost {}
 
 test "the work stops as soon as the output is lost" {
