@@ -470,31 +470,38 @@ fn check_every_retry(world: World) {
   expect sent == picks_in(output)
 }
 
-// However late the worker wakes, it never gives up on a reply that was due in time.
 fn check_with_pause(world: World, pause: Pause) {
   sim.set_max_delay(0ms)
-  output = simulate(only: [], () => world.assemble(pause))
-  world.check(output)
+  world.check_replies_in_time(simulate(only: [], () => world.assemble(pause)))
+}
+
+// However late the program runs, a reply that the trace shows was due in time is used, and an
+// answer that was due by `after_ms` causes no retry.
+fn World.check_replies_in_time(self, output: Output) {
+  @check(output)
 
   // Each time at which some waiting ends, and the slots that it applies to.
   var cutoffs: List<(Int, [SlotLine])> = [
-    (world.optional_cutoff_ms(), output.slots),
+    (@optional_cutoff_ms(), output.slots),
     (deadline_ms, output.slots),
   ]
-  for position in 0..world.slots.size {
-    cutoffs.push((world.slot_deadline_ms(position), output.slots[position..position + 1]))
+  for position in 0..@slots.size {
+    cutoffs.push((@slot_deadline_ms(position), output.slots[position..position + 1]))
   }
 
   for (cutoff_ms, slots) in cutoffs {
-    // To the worker, a pause that ends at that very instant looks like waking on time.
-    if pause.from_ms + pause.length_ms == cutoff_ms { continue }
-
     settled = slots.first_where(line => line.at_ms >= cutoff_ms) else continue
     for call in output.calls {
-      // A call that's sent just as the pause begins may not reach its service until it ends.
-      asked_ms = call.sent_ms + if call.sent_ms == pause.from_ms { pause.length_ms } else { 0 }
-      due_ms = asked_ms + world.fate_of(call).0
-      if due_ms < cutoff_ms { expect call.ended_ms is some(ms) and ms <= settled.at_ms }
+      if call.sent_ms < cutoff_ms and call.sent_ms + @fate_of(call).0 <= cutoff_ms {
+        expect call.ended_ms is some(ms) and ms <= settled.at_ms
+      }
+    }
+  }
+
+  for call in output.calls {
+    if call.ended_ms is some(ms) { expect ms >= call.sent_ms + @fate_of(call).0 }
+    if call.retry_of is some(place) and @fate_of(output.calls[place - 1]) is (ms, :answered) {
+      expect @service_of(call).retry is some(retry) and ms > retry.after_ms
     }
   }
 }
@@ -582,4 +589,11 @@ test "slots' own deadlines hold when calls are lost or late, in any order" (seed
 
 test "a pause over a slot's deadline loses no reply" (seed: u16, pause: Pause) {
   check_with_pause(hurried_world(seed), pause)
+}
+
+test "a machine that stalls anywhere, again and again, loses no reply" {
+  sim.set_max_delay(0ms)
+  seed = each(0..1000)
+  world = hurried_world(seed)
+  world.check_replies_in_time(world.assemble_with_stalls(seed))
 }

@@ -224,6 +224,29 @@ pub fn World.assemble(self, pause: Pause? = none) -> Output {
   read_output(printed, fetched)
 }
 
+// The machine often stalls just before or after the clock is read, so that the time has moved on
+// while the program was deciding what to do.
+shared type StallingClock { rng: random.Rng }
+
+StallingClock is Clock {
+  forward now, monotonic_micros
+
+  fn monotonic(edit self) -> MonotonicTime {
+    stall(edit @rng)
+    time = Clock.monotonic()
+    stall(edit @rng)
+    time
+  }
+}
+
+fn stall(edit rng: random.Rng) {
+  if rng.below(8) == 0 { sim.block_core(Duration.from_ms(1 + rng.below(150))) }
+}
+
+pub fn World.assemble_with_stalls(self, seed: Int) -> Output {
+  with Clock = StallingClock { rng: random.new(seed) } { @assemble() }
+}
+
 // Runs the assembly without the worker, so that a millisecond's replies all come before its
 // decisions, and the trace shows just what was known at each. Every call takes at least 1 ms.
 pub fn World.assemble_in_turns(self) -> Output {
