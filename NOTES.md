@@ -22,6 +22,7 @@
 8. No card is dropped for a failed call while that key's other call is open or could still be sent.
 9. Once a key has an answer, no later reply or failure changes it, and it isn't asked for again.
 10. No card runs out of time before its own slot's deadline.
+11. An answer that the trace shows was due in time is used, however busy or paused the machine is.
 
 ## Other rules
 - A field that's blank in a record counts as missing.
@@ -41,8 +42,10 @@
 - A full batch is sent at once, and no batch waits for more than half of the time that's left until
   the layout's deadline. It isn't hurried for a slot's deadline, and keeps the keys of a sent slot.
 - Calls that are still open when the last slot is sent are abandoned.
-- An answer that's due in time is used, however late a busy or paused machine settles its slot. So
-  is a late one that has arrived by then. After a pause, overdue calls finish before any retry.
+- An answer that's due exactly at a deadline is in time, and one that's due exactly at `after_ms`
+  causes no retry. A late answer is used too if it's due by the time that its slot is settled.
+- Calls that are decided on together leave together, once the deciding is done. If the deadline has
+  come by then, first calls still leave, but retries don't.
 - A slow reader delays the output, but not the lookups or the choices. `at_ms` is when a slot was
   settled.
 - The trace says that a lookup "didn't arrive in time" only if its first call's `sent_ms` is before

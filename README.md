@@ -101,6 +101,10 @@ The second file has an object for each service, by name.
 | `tries` | How the first and second calls that hold a key go, as in `{"a": [{"slow_ms": 600}, {"fails": true}]}`. `slow_ms` acts like `slow_keys`, and `fails` fails the whole call after its time. |
 | `down` | If it's true, every call fails. |
 
+A call's `sent_ms` is when it really left, which on a busy or paused machine may be well after its
+keys were wanted. Its reply is due its time after that, and `after_ms` counts from then too. Nothing
+is decided until every reply that's due has been taken in.
+
 ## What's proved and what's tested
 The proofs are about the assembler's core, which is told the time and the replies, and decides which
 slots and calls to send and when to wake. They cover every layout, and any replies in any order.

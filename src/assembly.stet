@@ -1,9 +1,9 @@
 // The whole state of one screen's assembly. It's told the time and the replies, and says what to do
 // next, so it never waits itself.
-import ./batches { BatchLimit, Batcher }
+import ./batches { BatchLimit, Batcher, Call }
 import ./fallbacks { CardId, Plan }
 import ./layout { Layout }
-import ./ledger { Ledger, Reply }
+import ./ledger { Delay, Ledger, Reply }
 import ./lookups { Query }
 import ./retries
 import ./screen { Screen, begins_with }
@@ -47,7 +47,13 @@ pub fn Assembly.new(take layout: Layout, take limits: Map<Text, BatchLimit>) -> 
 // Adds the slots that are settled to `screen.sent`, and the calls that are due to `ledger.calls`.
 // Returns when to advance again if no reply comes first, or none once the screen is finished. That
 // time is `now` if a service's last retry has just left other keys without hope.
-pub fn Assembly.advance(edit self, now: Duration) -> Duration? {
+//
+// Deciding takes time, so once the calls are ready to leave, it asks `time_since_now`.
+pub fn Assembly.advance(
+  edit self,
+  now: Duration,
+  time_since_now: fn() -> Delay = no_delay,
+) -> Duration? {
   // Nobody waits past the deadline.
   claim (result is none) == @screen.is_finished()
   claim if result is some(wake_at) {
@@ -67,6 +73,9 @@ pub fn Assembly.advance(edit self, now: Duration) -> Duration? {
       @ledger.answers.has(query) or not @ledger.is_lost(query, now)
     }
   }
+
+  // No call is recorded as sent before it was decided on.
+  claim @ledger.has_sent_from(old @ledger.calls.size, now)
 
   // No retry is early, and the time for one isn't slept through.
   claim has_timely_retries(@ledger, old @ledger.calls.size, now)
@@ -101,10 +110,15 @@ pub fn Assembly.advance(edit self, now: Duration) -> Duration? {
   if @screen.is_finished() { return none }
 
   plan = fallbacks.plan(@screen, @ledger.answers, now)
-  @send_first_calls(plan, now)
-  if not send_retries(edit @ledger, @screen.layout, plan, now) { return now }
+  needed: List<Query> = if @ledger.has_due_call(now) {
+    retries.needed(@screen.layout, plan, @ledger.answers, now)
+  } else {
+    []
+  }
 
-  // Even a slot that's held up from above gets a wake, so that the worker notices if it's late.
+  delay = @send_first_calls(plan, now, time_since_now)
+  if not send_retries(edit @ledger, needed, now, delay) { return now }
+
   var wake_at = @screen.cutoffs().filter(time => time > now).min()
     else panic("the screen is finished once the layout's deadline has come")
   if plan.next_start is some(time) { wake_at = min(wake_at, time) }
@@ -113,8 +127,17 @@ pub fn Assembly.advance(edit self, now: Duration) -> Duration? {
   wake_at
 }
 
-// Batches the lookups that the plan wants, and sends the batches that are full or due.
-fn Assembly.send_first_calls(edit self, plan: Plan, now: Duration) {
+pub fn no_delay() -> Delay { 0s }
+
+// Batches the lookups that the plan wants, and sends the batches that are full or due. They leave
+// together, and it returns how long after `now` that is.
+fn Assembly.send_first_calls(
+  edit self,
+  plan: Plan,
+  now: Duration,
+  time_since_now: fn() -> Delay,
+) -> Delay {
+  claim @ledger.has_sent_from(old @ledger.calls.size, now)
   claim identical(@screen, old @screen) and @ledger.adds_first_calls_to(old @ledger)
   claim every (_, queries) in plan.wanted {
     every query in queries { @batcher.has_taken(query) }
@@ -122,12 +145,12 @@ fn Assembly.send_first_calls(edit self, plan: Plan, now: Duration) {
 
   claim @batcher.has_none_due(now) and @batcher.keeps_time(old @batcher, now)
 
+  var ready = List<Call>()
   for done, (card, queries) in plan.wanted {
     invariant every (_, earlier) in plan.wanted[..done] {
       every query in earlier { @batcher.has_taken(query) }
     }
 
-    invariant @ledger.adds_first_calls_to(old @ledger)
     invariant @batcher.keeps_time(old @batcher, now)
     invariant every query: Query {
       if (old @batcher).has_taken(query) { @batcher.has_taken(query) }
@@ -135,25 +158,28 @@ fn Assembly.send_first_calls(edit self, plan: Plan, now: Duration) {
 
     if not @started.has(card) { @started[card] = now }
     for query in queries {
-      if @batcher.add(query, now) is some(call) { @ledger.send(call, now) }
+      if @batcher.add(query, now) is some(call) { ready.push(call) }
     }
   }
 
-  due = @batcher.take_due(now)
-  for done, call in due {
+  ready.append(@batcher.take_due(now))
+  delay = time_since_now()
+  for done, call in ready {
     invariant @ledger.adds_first_calls_to(old @ledger)
     invariant every query: Query {
       @batcher.has_sent(query)
-        == (@ledger.has_asked(query) or any later in done..due.size { due[later].asks(query) })
+        == (@ledger.has_asked(query) or any later in done..ready.size { ready[later].asks(query) })
     }
 
-    @ledger.send(call, now)
+    @ledger.send(call, now + delay)
   }
+
+  delay
 }
 
-// Retries the keys that are both due and needed. Returns false if it stopped because some keys have
+// Retries those of the needed keys that are due. Returns false if it stopped because some keys have
 // lost their last chance, since that changes which cards are worth a retry.
-fn send_retries(edit ledger: Ledger, layout: Layout, plan: Plan, now: Duration) -> Bool {
+fn send_retries(edit ledger: Ledger, needed: [Query], now: Duration, delay: Delay) -> Bool {
   claim ledger.follows(old ledger) and ledger.only_adds_to(old ledger)
   claim every number in (old ledger).calls.size..ledger.calls.size {
     ledger.calls[number].retry_of is not none
@@ -170,11 +196,8 @@ fn send_retries(edit ledger: Ledger, layout: Layout, plan: Plan, now: Duration) 
     }
   }
 
-  if not ledger.has_due_call(now) { return true }
-
-  needed = retries.needed(layout, plan, ledger.answers, now)
   for query in needed {
-    if not ledger.retry(query, now) { continue }
+    if not ledger.retry(query, now, delay) { continue }
     was_last = ledger.usable_policy(query.service, now) is none
     if was_last and not ledger.hopeless(now).is_empty() { return false }
   }
@@ -192,11 +215,11 @@ pub fn Assembly.receive(edit self, call_number: Size, reply: Reply, now: Duratio
   @ledger.receive(call_number, reply, now)
 }
 
-// Each retry from this number on was sent now, for a key that's due for one.
+// Each retry from this number on is for a key that was due for one by the time that it was sent.
 spec fn has_timely_retries(ledger: Ledger, from: Int, now: Duration) -> Bool {
   every number, record in ledger.calls {
     if number >= from and record.retry_of is not none {
-      record.sent_at == now and every query: Query {
+      record.sent_at >= now and every query: Query {
         if record.call.asks(query) { ledger.is_overdue(query, now) }
       }
     }

@@ -124,3 +124,22 @@ test "a slot that's held past its deadline by one above still gets retries" {
   while assembly.advance(now) is some(wake_at) { now = wake_at }
   expect assembly.retried() == ["a", "b"]
 }
+
+test "the time for a retry counts from when the first call left" {
+  var layout = layout_of([[shop_card("a")]])
+  layout.retry["shops"] = RetryPolicy { after: 60ms, max_calls: 1 }
+  var assembly = Assembly(layout, Map())
+  _ = assembly.advance(0ms)
+  expect assembly.advance(5ms, () => 100ms) == 165ms
+  expect assembly.advance(165ms - 1us) == 165ms and assembly.retried().is_empty()
+  _ = assembly.advance(165ms, () => 10ms)
+  expect assembly.ledger.calls.map(record => record.sent_at) == [105ms, 175ms]
+}
+
+test "a retry that couldn't leave before the deadline isn't sent" {
+  var assembly = retrying([[shop_card("a")]], max_calls: 1)
+  assembly.receive(0, :failed, 20ms)
+  _ = assembly.advance(20ms, () => 380ms)
+  expect assembly.advance(400ms) is none and assembly.retried().is_empty()
+  expect assembly.screen.sent[0].dropped is [:failed(_)]
+}

@@ -9,6 +9,9 @@ pub type Reply = answered(Map<Text, Record>) | failed
 
 pub type Outcome = answered(Duration) | failed(Duration) | unanswered
 
+// How long a call takes to leave, from the time that it was decided by.
+pub type Delay = Duration where it >= 0s
+
 pub data CallRecord {
   call: Call,
   sent_at: Duration,
@@ -122,18 +125,19 @@ pub fn Ledger.send(edit self, take call: Call, now: Duration) {
   @calls.push(CallRecord { call, sent_at: now })
 }
 
-// Records a second call for the key, if it's due for one and may have one. Returns whether it did.
-pub fn Ledger.retry(edit self, query: Query, now: Duration) -> Bool {
+// Records a second call for the key, if it's due for one and may have one. The call leaves `delay`
+// after now, which has to be before the deadline too. Returns whether it did.
+pub fn Ledger.retry(edit self, query: Query, now: Duration, delay: Delay = 0s) -> Bool {
   claim result
     == ((old self).is_overdue(query, now)
-      and (old self).may_retry(query, now)
+      and (old self).may_retry(query, now + delay)
       and not @answers.has(query))
   claim if result {
     @calls.size == old @calls.size + 1
       and @calls.last() is some(record)
       and record.call.asks(query)
       and record.retry_of is not none
-      and record.sent_at == now
+      and record.sent_at == now + delay
   } else {
     identical(self, old self)
   }
@@ -145,10 +149,13 @@ pub fn Ledger.retry(edit self, query: Query, now: Duration) -> Bool {
     return false
   }
 
+  sent_at = now + delay
+  if sent_at >= @deadline { return false }
+
   @second_calls[query] = @calls.size
   @spent.increment(query.service)
   call = Call { service: query.service, keys: [query.key] }
-  @calls.push(CallRecord { call, sent_at: now, retry_of: first })
+  @calls.push(CallRecord { call, sent_at, retry_of: first })
   true
 }
 
@@ -326,6 +333,11 @@ pub spec fn Ledger.only_adds_to(self, earlier: Ledger) -> Bool {
   identical(@answers, earlier.answers)
     and earlier.calls.size <= @calls.size
     and every number, was in earlier.calls { @calls.get(number) == was }
+}
+
+// The calls from this number on were sent no earlier than `now`.
+pub spec fn Ledger.has_sent_from(self, from: Int, now: Duration) -> Bool {
+  every number, record in @calls { number < from or record.sent_at >= now }
 }
 
 pub spec fn Ledger.adds_first_calls_to(self, earlier: Ledger) -> Bool {

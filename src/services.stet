@@ -1,7 +1,6 @@
 // The services that cards get their data from, and stand-ins for them.
 import json { Json }
-import tasks
-import ./batches { BatchLimit }
+import ./batches { BatchLimit, Call }
 import ./layout { Milliseconds }
 import ./ledger { Reply }
 import ./lookups { Record }
@@ -9,9 +8,13 @@ import ./lookups { Record }
 // Whether a call is the first or the second to hold its keys. No call mixes the two.
 pub type Attempt = first | second
 
+// Neither operation waits, so a reply is there when it's due however late the caller runs.
 pub port Services {
-  // Only the caller's deadline limits the wait.
-  fetch(service: Str, keys: [Text], attempt: Attempt) readonly within forever -> Reply
+  // Makes a call, and says how long it will take.
+  send(call: Call, attempt: Attempt) -> Duration
+
+  // The reply to a call that has taken that long.
+  reply(call: Call, attempt: Attempt) readonly -> Reply
 }
 
 data StandIn is Json {
@@ -41,16 +44,23 @@ pub fn StandIns.batch_limits(self) -> Map<Text, BatchLimit> {
 }
 
 pub StandIns is Services {
-  fn fetch(self, service: Str, keys: [Text], attempt: Attempt) -> Services.fetch {
-    stand_in = @by_name.get(service) else panic("a layout names only the services that exist")
-    tries = keys.filter_map(key => stand_in.try_for(key, attempt))
-    if tasks.sleep(stand_in.latency(keys, tries)) is not :woke { return :canceled }
-    :ok(stand_in.reply(keys, tries))
+  fn send(self, call: Call, attempt: Attempt) -> Duration {
+    stand_in = @named(call.service)
+    stand_in.latency(call.keys, stand_in.tries_for(call.keys, attempt))
+  }
+
+  fn reply(self, call: Call, attempt: Attempt) -> Reply {
+    stand_in = @named(call.service)
+    stand_in.reply(call.keys, stand_in.tries_for(call.keys, attempt))
   }
 }
 
-fn StandIn.try_for(self, key: Str, attempt: Attempt) -> Try? {
-  (try @tries.get(key)).get(Int(attempt))
+fn StandIns.named(self, service: Str) -> read StandIn {
+  @by_name.get(service) else panic("a layout names only the services that exist")
+}
+
+fn StandIn.tries_for(self, keys: [Text], attempt: Attempt) -> List<Try> {
+  keys.filter_map(key => (try @tries.get(key)).get(Int(attempt)))
 }
 
 fn StandIn.latency(self, keys: [Text], tries: [Try]) -> Duration {

@@ -1,5 +1,3 @@
-import sim
-
 const stand_ins = `
   {"shops": {"latency_ms": 40, "max_batch": 2, "slow_keys": {"b": 90},
              "records": {"a": {"name": "Pho 9"}}},
@@ -11,11 +9,10 @@ const stand_ins = `
 
 // Returns the reply to one call, and how long it took.
 fn timed_fetch(service: Str, keys: List<Text>, attempt: Attempt = :first) -> (Reply, Duration) {
-  sim.set_max_delay(0ms)
+  call = Call { service, keys }
   with Services = read_stand_ins(stand_ins) {
-    start = Clock.monotonic()
-    :ok(reply) = Services.fetch(service, keys, attempt) else panic("nothing interrupts the call")
-    (reply, Clock.monotonic() - start)
+    latency = Services.send(call, attempt)
+    (Services.reply(call, attempt), latency)
   }
 }
 

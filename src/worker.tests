@@ -11,6 +11,10 @@ const stand_ins = `
              "records": {"m1": {"id": "m1", "name": "Pho 9"}, "m2": {"id": "m2", "name": "Deli"}}}}
   `
 
+fn slot_lines(text: Str) -> List<SlotLine> {
+  text.lines().filter_map(line => if json.decode<Line>(line) is :slot(slot) { slot } else { none })
+}
+
 // Runs the worker with a reader that takes this long over each write. Returns each slot's line, and
 // when the reader was handed it.
 fn assemble(slots: List<List<Text>>, write_time: Duration = 0ms) -> List<(SlotLine, Duration)> {
@@ -21,10 +25,7 @@ fn assemble(slots: List<List<Text>>, write_time: Duration = 0ms) -> List<(SlotLi
   var written = List<(SlotLine, Duration)>()
   with Services = provider {
     run(assembly, text => {
-      if json.try_decode<Line>(text) is some(:slot(line)) {
-        written.push((line, Clock.monotonic() - start))
-      }
-
+      for line in slot_lines(text) { written.push((line, Clock.monotonic() - start)) }
       _ = tasks.sleep(write_time)
     })
   }
@@ -69,10 +70,10 @@ test "with hundreds of calls that end in any order, each slot is written once" {
   var written = List<(Text, Text?)>()
   with Services = provider {
     run(Assembly(layout, provider.batch_limits()), text => {
-      if json.try_decode<Line>(text) is some(:slot(line)) { written.push((line.slot, line.card)) }
+      for line in slot_lines(text) { written.push((line.slot, line.card)) }
     })
 
-    expect Services.fetch.calls.flat_map(call => call.args.keys).sorted() == keys.sorted()
+    expect Services.send.calls.flat_map(sent => sent.args.call.keys).sorted() == keys.sorted()
   }
 
   expect written.size == keys.size
@@ -128,6 +129,41 @@ test "a pause just as the first line is read loses no answer, and wastes no retr
   }
 
   expect printed.lines().last() == `{"type":"done","slots":2,"empty_slots":0,"calls":1,"keys":1}`
+}
+
+// Time passes only when the clock is read, and this much of it before each reading but the first.
+shared type SlowClock { step: Duration, has_started: Bool = false }
+
+SlowClock is Clock {
+  forward now, monotonic_micros
+
+  fn monotonic(edit self) -> MonotonicTime {
+    if @has_started { sim.block_core(@step) }
+    @has_started = true
+    Clock.monotonic()
+  }
+}
+
+// The trace of one slot that needs a key from shops, if deciding on its call takes this long.
+fn trace_when_slow(step: Duration) -> List<Text> {
+  sim.set_max_delay(0ms)
+  layout = layout_of([[shop_card("slow")]], deadlines_ms: [200])
+  var printed = ""
+  with Services = services.read_stand_ins(stand_ins), Clock = SlowClock { step } {
+    run(Assembly(layout, Map.of_pairs([("shops", 1)])), text => printed.add(text))
+  }
+
+  printed.lines().filter_map(text => match json.decode<Line>(text) {
+    :card(line) => line.why
+    :call(line) => "sent at {line.sent_ms}"
+    else => none
+  })
+}
+
+test "a call that leaves late says so, and if that's too late, its service isn't blamed" {
+  expect trace_when_slow(30ms) == ["no merchant: shops/slow didn't arrive in time", "sent at 30"]
+  expect trace_when_slow(250ms)
+    == ["no merchant: shops/slow wasn't asked for in time", "sent at 250"]
 }
 
 type Lost {}

@@ -8,7 +8,7 @@ import ./batches { BatchLimit, Call }
 import ./layout
 import ./ledger { Reply }
 import ./report { CallLine, CallOutcome, CardLine, DoneLine, Line, SlotLine }
-import ./services { Services }
+import ./services { Attempt, Services }
 import ./worker
 
 pub const deadline_ms = 400
@@ -209,19 +209,34 @@ pub fn World.assemble(self, pause: Pause? = none) -> Output {
   assembly = Assembly(layout.read(@layout_json(), stand_ins.names()), stand_ins.batch_limits())
   var printed = ""
   fetched = with Services = stand_ins {
-    earlier = Services.fetch.calls.size
-    _ = tasks.all(
-      () => worker.run(assembly, text => printed.add(text)),
-      () => if pause is some(planned) { planned.happen() },
-    )
+    with Services = Unreliable {} {
+      earlier = Services.send.calls.size
+      _ = tasks.all(
+        () => worker.run(assembly, text => printed.add(text)),
+        () => if pause is some(planned) { planned.happen() },
+      )
 
-    Services.fetch.calls[earlier..].map(call => Call {
-      service: call.args.service,
-      keys: call.args.keys,
-    })
+      Services.send.calls[earlier..].map(sent => copy sent.args.call)
+    }
   }
 
   read_output(printed, fetched)
+}
+
+// Inside `simulate`, any call may be held up, lost or broken.
+type Unreliable {}
+
+Unreliable is Services {
+  fn send(self, call: Call, attempt: Attempt) -> Duration {
+    latency = Services.send(call, attempt)
+    if sim.should_fail("send", "lost") { return forever }
+    if sim.should_fail("send", "late") { return latency + 1ms * Sim.below(deadline_ms) }
+    latency
+  }
+
+  fn reply(self, call: Call, attempt: Attempt) -> Reply {
+    if sim.should_fail("reply") { :failed } else { Services.reply(call, attempt) }
+  }
 }
 
 // The machine often stalls just before or after the clock is read, so that the time has moved on
