@@ -388,7 +388,7 @@ fn World.check_start(self, output: Output, position: Int, rank: Int) {
   first_ms = if rank == 0 { 0 } else { min(start_by_ms, line.started_ms else start_by_ms) }
   moments = output.calls.filter_map(call => call.ended_ms).filter(ms => ms > first_ms) + [first_ms]
   for known_ms in moments {
-    due_ms = known_ms + min(@batch_window_ms else 5, (deadline_ms - known_ms).ceil_div(2))
+    due_ms = @batch_due_ms(position, known_ms)
     if due_ms >= output.slots[position].at_ms { continue }
     for query in @facts(@slots[position][rank], @replies_by(output.calls, known_ms)).awaited {
       expect output.calls.any(call => {
@@ -402,9 +402,9 @@ fn World.check_start(self, output: Output, position: Int, rank: Int) {
   }
 }
 
-// The queries that are needed by the slots below `sent`, with the most urgent first.
-fn World.needed(self, sent: [Pick], replies: Replies, now_ms: Int) -> List<Text> {
-  var essential = List<Text>(), others = List<Text>(), merchants = List<(Int, Fact)>()
+// The cards below `sent` that have had their turn and still have a chance, each with its slot.
+fn World.hopefuls(self, sent: [Pick], replies: Replies, now_ms: Int) -> List<(Int, Facts)> {
+  var hopefuls = List<(Int, Facts)>(), merchants = List<(Int, Fact)>()
   for position in sent.size..@slots.size {
     var inherits_turn = true
     for rank, card in @slots[position] {
@@ -413,9 +413,6 @@ fn World.needed(self, sent: [Pick], replies: Replies, now_ms: Int) -> List<Text>
       is_out = facts.objection(sent) is not none
       inherits_turn = has_turn and is_out
       if is_out { continue }
-
-      if has_turn { essential.append(facts.essential.keys()) }
-      if has_turn and now_ms < @optional_cutoff_ms() { others.append(facts.awaited.keys()) }
 
       var is_sure = facts.required.all((_, fact) => fact is :known(_))
       if facts.required.get("merchant") is some(own) {
@@ -426,20 +423,38 @@ fn World.needed(self, sent: [Pick], replies: Replies, now_ms: Int) -> List<Text>
         merchants.push((position, own))
       }
 
+      if has_turn { hopefuls.push((position, facts)) }
       if is_sure { break }
     }
+  }
+
+  hopefuls
+}
+
+// The queries that are needed by the slots below `sent`, with the most urgent first.
+fn World.needed(self, sent: [Pick], replies: Replies, now_ms: Int) -> List<Text> {
+  var essential = List<Text>(), others = List<Text>()
+  for (_, facts) in @hopefuls(sent, replies, now_ms) {
+    essential.append(facts.essential.keys())
+    if now_ms < @optional_cutoff_ms() { others.append(facts.awaited.keys()) }
   }
 
   essential + others
 }
 
-// The retry that should follow these calls now. It first settles all the slots that it can.
-fn World.next_retry(self, edit sent: List<Pick>, calls: [CallLine], now_ms: Int) -> Text? {
+// Settles all the slots that it can after these calls, and returns the replies that it went by.
+fn World.catch_up(self, edit sent: List<Pick>, calls: [CallLine], now_ms: Int) -> Replies {
   replies = @replies_by(calls, now_ms)
   while sent.size < @slots.size {
     sent.push(@settle(sent, replies, now_ms, asked_before(calls, now_ms)) else break)
   }
 
+  replies
+}
+
+// The retry that should follow these calls now. It first settles all the slots that it can.
+fn World.next_retry(self, edit sent: List<Pick>, calls: [CallLine], now_ms: Int) -> Text? {
+  replies = @catch_up(edit sent, calls, now_ms)
   for query in @needed(sent, replies, now_ms) {
     first = calls.first_where(call => queries_in(call).has(query)) else continue
     if @is_due(first, now_ms) and @may_retry(query, first, calls, now_ms) { return query }
@@ -468,6 +483,55 @@ fn check_every_retry(world: World) {
   }
 
   expect sent == picks_in(output)
+}
+
+// When a batch has to go, if a card of this slot wants one of its keys at this time.
+fn World.batch_due_ms(self, position: Int, wanted_ms: Int) -> Int {
+  own_ms = @slot_deadline_ms(position)
+  limit_ms = if wanted_ms < own_ms { own_ms } else { deadline_ms }
+  wanted_ms + min(@batch_window_ms else 5, (limit_ms - wanted_ms).ceil_div(2))
+}
+
+// For each query that any card wanted, the earliest time that one of them needed it to be sent by.
+fn World.send_by_times(self, output: Output) -> Map<Text, Int> {
+  var moments = output.calls.flat_map(call => [call.sent_ms, call.ended_ms else 0])
+  for position, line in output.slots {
+    moments.extend([0, line.at_ms])
+    for rank in 0..@slots[position].size { moments.push(@start_by_ms(position, rank)) }
+  }
+
+  var sent = List<Pick>(), times = Map<Text, Int>()
+  for now_ms in Set.of(moments).keys().sorted() {
+    // A service's last retry fails other keys, so more may be wanted after any of a moment's calls.
+    earlier = output.calls.count(call => call.sent_ms < now_ms)
+    for count in earlier..=output.calls.count(call => call.sent_ms <= now_ms) {
+      replies = @catch_up(edit sent, output.calls[..count], now_ms)
+      for (position, facts) in @hopefuls(sent, replies, now_ms) {
+        due_ms = @batch_due_ms(position, now_ms)
+        for query in facts.awaited { times[query] = min(times.get(query) else due_ms, due_ms) }
+      }
+    }
+  }
+
+  times
+}
+
+// A batch goes just when the most urgent card that wants one of its keys needs it to, or sooner if
+// it's full.
+fn check_every_batch(world: World) {
+  output = world.assemble_in_turns()
+  var send_by = world.send_by_times(output)
+  for call in output.calls.filter(call => call.retry_of is none) {
+    times = queries_in(call).filter_map(query => send_by.swap_remove(query))
+    expect times.size == call.keys.size
+    if call.keys.size == world.service_of(call).max_batch + 1 {
+      expect times.all(ms => call.sent_ms <= ms)
+    } else {
+      expect times.min() == call.sent_ms
+    }
+  }
+
+  expect send_by.all((_, ms) => ms >= finished_ms(output))
 }
 
 fn check_with_pause(world: World, pause: Pause) {
@@ -535,6 +599,7 @@ fn without_trace(picks: [Pick]) -> List<Pick> { picks.map(pick => Pick { ..pick,
 test "a generated screen matches the model" (world: World) {
   check_at_any_speed(world)
   check_every_retry(world)
+  check_every_batch(world)
   check_best_possible(world)
 }
 
@@ -580,6 +645,10 @@ test "a screen whose slots have their own deadlines matches the model" {
 
 test "each retry is the model's when slots have their own deadlines" {
   check_every_retry(hurried_world(each(0..1000)))
+}
+
+test "each batch goes when the model says, to the millisecond" {
+  check_every_batch(hurried_world(each(0..1000)))
 }
 
 test "slots' own deadlines hold when calls are lost or late, in any order" (seed: u16) {
