@@ -1,10 +1,6 @@
 # Notes
 
 ## Open questions
-- What if a slot's deadline comes while a slot above it is still waiting? It can't be sent then
-  without breaking rule 1 or rule 10, so it's sent as soon as those above it have been. It gets its
-  best card as of then, even if the data came after its own deadline, and until then its cards still
-  get lookups and retries. Should its cards be cut off at its deadline, or such a layout be refused?
 - Should an empty slot's line have `"fields":{}`? It used to, but a case in the ticket on slots'
   deadlines shows it without, so now it doesn't. A card that's shown always has `fields`, even `{}`.
 
@@ -23,6 +19,7 @@
 9. Once a key has an answer, no later reply or failure changes it, and it isn't asked for again.
 10. No card runs out of time before its own slot's deadline.
 11. An answer that the trace shows was due in time is used, however busy or paused the machine is.
+12. No batch waits out the time of a slot that wants one of its keys.
 
 ## Other rules
 - A field that's blank in a record counts as missing.
@@ -39,8 +36,8 @@
 - When a service's last retry is sent, its other failed keys fail at once. Their cards get no more
   retries from any service, even for keys that qualified at the same moment.
 - First calls that are ready to go are sent ahead of that moment's retries.
-- A full batch is sent at once, and no batch waits for more than half of the time that's left until
-  the layout's deadline. It isn't hurried for a slot's deadline, and keeps the keys of a sent slot.
+- A card wants all of its lookups whose keys are known, so an optional or unused one hurries a batch
+  too. A batch stays hurried if that card is dropped.
 - Calls that are still open when the last slot is sent are abandoned.
 - An answer that's due exactly at a deadline is in time, and one that's due exactly at `after_ms`
   causes no retry. A late answer is used too if it's due by the time that its slot is settled.

@@ -33,7 +33,7 @@ and 3 if the output was lost.
 |-|-|
 | `deadline_ms` | When all waiting ends. Times count from when both files have been read. |
 | `optional_by_ms` | When cards stop waiting for optional fields. The default is 3/4 of the deadline. |
-| `batch_window_ms` | How long a lookup waits for others to join it. The default is 5. |
+| `batch_window_ms` | How long a lookup waits for others to join it. The default is 5. See Batches, below. |
 | `retry` | By service, when to ask again. See Retries, below. |
 | `slots` | From the top down. Each has a `name`, and its `cards` from best to worst. It may have a `deadline_ms` too. See A slot's own deadline, below. |
 
@@ -62,10 +62,17 @@ and counted from the same start. A slot without one has the layout's.
 - When it comes, the slot is sent with its best card that can be shown, or empty. Better cards that
   were still waiting are `out_of_time`. Optional fields are waited for until then or
   `optional_by_ms`, whichever is first.
-- Open calls stay open, and other slots may use their answers. Batches, retries and the default for
+- Open calls stay open, and other slots may use their answers. Retries and the default for
   `optional_by_ms` go by the layout's deadline, which is what "the deadline" means on this page.
 - Slots still arrive from the top down, so for a slot to be quick, those above it have to be too. If
   they hold it past its deadline, it's sent right after them, with its best card as of then.
+  Until then, its cards still get lookups and retries.
+
+## Batches
+Lookups to one service share a call, which goes when it's full or `batch_window_ms` after its first
+key. When a card wants a key that's new or still in a batch, that batch goes no later than halfway
+from that moment to the deadline of the card's slot. If that has already come, the layout's counts
+instead. A batch keeps the keys of a slot that's been sent.
 
 ## Retries
 One hanging key holds up every key in its call. The layout can give such keys a second chance:

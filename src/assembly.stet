@@ -157,8 +157,9 @@ fn Assembly.send_first_calls(
     }
 
     if not @started.has(card) { @started[card] = now }
+    deadline = @screen.layout.slots[card.slot].deadline
     for query in queries {
-      if @batcher.add(query, now) is some(call) { ready.push(call) }
+      if @batcher.add(query, now, deadline) is some(call) { ready.push(call) }
     }
   }
 

@@ -41,12 +41,12 @@ test "with no replies, it wakes for each fallback and finishes at the deadline" 
   expect assembly.screen.sent[0].dropped is [:out_of_time(_), :out_of_time(_)]
 }
 
-test "it wakes for a slot's deadline, and doesn't hurry a batch for one" {
+test "it wakes for a slot's deadline, and sends its batch halfway there" {
   slots: List<List<Text>> = [[shop_card("a")], [shop_card("b"), shop_card("c")]]
   var assembly = Assembly(layout_of(slots, deadlines_ms: [4, 120]), Map()), now = 0ms
   while assembly.advance(now) is some(wake_at) { now = wake_at }
   expect assembly.screen.sent.map(choice => choice.at) == [4ms, 120ms]
-  expect assembly.ledger.calls.map(record => record.sent_at) == [5ms, 65ms]
+  expect assembly.ledger.calls.map(record => record.sent_at) == [2ms, 65ms]
   expect assembly.ledger.calls[0].call.keys == ["a", "b"]
 }
 

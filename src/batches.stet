@@ -16,14 +16,13 @@ pub type Batcher {
   claim every service, batch in @open {
     batch.keys.size >= 1
       and (if @limits.get(service) is some(limit) { batch.keys.size < limit })
-      and has_no_repeat(batch.keys)
       and every key in batch.keys { @asked.has(Query { service, key }) }
   }
   claim every method {
     identical(@limits, old @limits) and @window == old @window and @deadline == old @deadline
   }
 
-type Batch { due: Duration, keys: List<Text> }
+type Batch { due: Duration, keys: Set<Text> }
 
 pub fn Batcher.new(
   window: Duration,
@@ -36,8 +35,10 @@ pub fn Batcher.new(
   Batcher { window, deadline, limits }
 }
 
-// Adds a query unless it was added before. If that fills a batch, returns the call to make now.
-pub fn Batcher.add(edit self, query: Query, now: Duration) -> Call? {
+// Adds a query unless it was added before, and hurries its batch for the slot that wants it. If it
+// fills a batch, returns the call to make now.
+pub fn Batcher.add(edit self, query: Query, now: Duration, slot_deadline: Duration) -> Call? {
+  require slot_deadline <= @deadline
   claim if result is some(call) { (old self).may_send(call) }
   claim every other: Query {
     @has_sent(other) == ((old self).has_sent(other) or (result is some(call) and call.asks(other)))
@@ -49,16 +50,21 @@ pub fn Batcher.add(edit self, query: Query, now: Duration) -> Call? {
 
   claim @keeps_time(old self, now)
 
-  if not @asked.add(query) { return none }
+  // Near a deadline, a whole window would leave the service no time to answer.
+  deadline = if now < slot_deadline { slot_deadline } else { @deadline }
+  due = now + min(@window, (deadline - now) / 2)
+  if @asked.add(query) {
+    @open.get_or_insert(query.service, Batch { due, keys: Set() }).keys.add(query.key)
+  }
 
-  // Near the deadline, a whole window would leave the service no time to answer.
-  due = now + min(@window, (@deadline - now) / 2)
-  edit batch = @open.get_or_insert(query.service, Batch { due, keys: [] })
-  batch.keys.push(query.key)
+  edit batch = @open.get(query.service) else return none
+  if not batch.keys.has(query.key) { return none }  // It has been sent.
+
+  batch.due = min(batch.due, due)
   if batch.keys.size < try @limits.get(query.service) { return none }
 
   full = @open.swap_remove(query.service) else panic("the batch was just added to")
-  Call { service: query.service, keys: full.keys }
+  Call { service: query.service, keys: full.keys.keys() }
 }
 
 // Closes the batches that have waited long enough, and returns their calls.
@@ -78,14 +84,16 @@ pub fn Batcher.take_due(edit self, now: Duration) -> List<Call> {
   var calls = List<Call>()
   for service, batch in @open {
     invariant every call in calls {
-      @open.get(call.service) is some(closed) and closed.due <= now and call.keys == closed.keys
+      @open.get(call.service) is some(closed)
+        and closed.due <= now
+        and call.keys == closed.keys.keys()
     }
 
     invariant every name, other in @open {
       _rest.has(name) or other.due > now or any call in calls { call.service == name }
     }
 
-    if batch.due <= now { calls.push(Call { service, keys: batch.keys }) }
+    if batch.due <= now { calls.push(Call { service, keys: batch.keys.keys() }) }
   }
 
   @open.retain((_, batch) => batch.due > now)
@@ -103,7 +111,7 @@ pub spec fn Batcher.has_none_due(self, time: Duration) -> Bool {
 // most half of the time that's left.
 pub spec fn Batcher.keeps_time(self, earlier: Batcher, now: Duration) -> Bool {
   every service, batch in @open {
-    (earlier.open.get(service) is some(was) and batch.due == was.due)
+    (earlier.open.get(service) is some(was) and batch.due <= was.due)
       or (batch.due <= now + @window
         and batch.due <= now + (@deadline - now) / 2
         and every key in batch.keys { not earlier.has_taken(Query { service, key }) })

@@ -4,9 +4,9 @@ fn new_batcher() -> Batcher { Batcher(5ms, 400ms, Map.of_pairs([("shops", 3)])) 
 
 test "queries within a window share a call for each service" {
   var batcher = new_batcher()
-  expect batcher.add(shop("a"), 0ms) is none
-  expect batcher.add(order, 2ms) is none
-  expect batcher.add(shop("b"), 4ms) is none
+  expect batcher.add(shop("a"), 0ms, 400ms) is none
+  expect batcher.add(order, 2ms, 400ms) is none
+  expect batcher.add(shop("b"), 4ms, 400ms) is none
   expect batcher.take_due(4ms).is_empty() and batcher.next_due() == 5ms
   expect batcher.take_due(5ms) == [Call { service: "shops", keys: ["a", "b"] }]
   expect batcher.take_due(7ms) == [Call { service: "orders", keys: ["ann"] }]
@@ -15,14 +15,33 @@ test "queries within a window share a call for each service" {
 
 test "a full batch doesn't wait" {
   var batcher = new_batcher()
-  for key in ["a", "b"] { expect batcher.add(shop(key), 0ms) is none }
-  expect batcher.add(shop("c"), 0ms) == Call { service: "shops", keys: ["a", "b", "c"] }
+  for key in ["a", "b"] { expect batcher.add(shop(key), 0ms, 400ms) is none }
+  expect batcher.add(shop("c"), 0ms, 400ms) == Call { service: "shops", keys: ["a", "b", "c"] }
   expect batcher.next_due() is none
 }
 
 test "the window shrinks near the deadline" {
   var batcher = new_batcher()
-  _ = batcher.add(shop("a"), 396ms)
+  _ = batcher.add(shop("a"), 396ms, 400ms)
+  expect batcher.next_due() == 398ms
+}
+
+test "a slot hurries the batch that has its key, and no other" {
+  var batcher = new_batcher()
+  _ = batcher.add(shop("a"), 0ms, 400ms)
+  _ = batcher.add(shop(each("a", "b")), 1ms, 7ms)
+  expect batcher.next_due() == 4ms
+  _ = batcher.add(shop("a"), 3ms, 7ms)
+  expect batcher.take_due(4ms).size == 1
+
+  _ = batcher.add(shop("c"), 5ms, 400ms)
+  _ = batcher.add(shop("a"), 5ms, 7ms)
+  expect batcher.next_due() == 10ms
+}
+
+test "once a slot's deadline has come, only the layout's counts" {
+  var batcher = new_batcher()
+  _ = batcher.add(shop("a"), 396ms, each(0ms, 396ms))
   expect batcher.next_due() == 398ms
 }
 
@@ -43,7 +62,7 @@ test "each query is sent exactly once, in a call that its service takes" (steps:
     }
 
     wanted.add(query)
-    if batcher.add(query, now) is some(call) { calls.push(call) }
+    if batcher.add(query, now, 400ms) is some(call) { calls.push(call) }
   }
 
   calls.append(batcher.take_due(now + 5ms))

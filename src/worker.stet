@@ -38,7 +38,9 @@ fn coordinate(take assembly: Assembly, shows_times: Bool) {
   var now = 0s, due_times = List<Duration>()  // When each call's reply is due, by its number.
   while step(edit assembly, edit due_times, start, now, shows_times) is some(wake_at) {
     next_reply = next_reply_time(assembly.ledger.calls, due_times) else wake_at
-    _ = tasks.sleep(max(start + min(wake_at, next_reply) - Clock.monotonic(), 0s))
+
+    // `tasks.sleep` may be 1 ms late, which could be all the time that a hurried batch has left.
+    _ = Timer.sleep(max(start + min(wake_at, next_reply) - Clock.monotonic(), 0s))
     if tasks.is_canceled() { return }  // The output was lost, and `run` fails with the reason.
 
     // If a slot ran out of time before its calls could leave, it's settled as of when they left, so
