@@ -4,8 +4,8 @@ import sim
 import ./batches { Call }
 import ./report { CallLine, CallOutcome, CardLine, DoneLine, SlotLine, Verdict }
 import ./worlds {
-  Candidate, Output, Pause, Service, Source, World, crowded_world, deadline_ms, hurried_world,
-  retrying_world,
+  Candidate, Output, Pause, Service, Source, World, contested_world, crowded_world, deadline_ms,
+  hurried_world, retrying_world,
 }
 
 // How each query has ended, by a name such as "a/1". One that isn't here has had no reply.
@@ -431,10 +431,26 @@ fn World.hopefuls(self, sent: [Pick], replies: Replies, now_ms: Int) -> List<(In
   hopefuls
 }
 
+// The merchant that this unsent slot is sure to use up.
+fn World.sure_merchant(self, position: Int, sent: [Pick], replies: Replies) -> Fact? {
+  all_facts = @slots[position].map(card => @facts(card, replies))
+  best = try all_facts.first_where(facts => facts.objection(sent) is none)
+  if best.required.all((_, fact) => fact is :known(_)) {
+    best.required.get("merchant")
+  } else {
+    none
+  }
+}
+
 // The queries that are needed by the slots below `sent`, with the most urgent first.
 fn World.needed(self, sent: [Pick], replies: Replies, now_ms: Int) -> List<Text> {
   var essential = List<Text>(), others = List<Text>()
-  for (_, facts) in @hopefuls(sent, replies, now_ms) {
+  for (position, facts) in @hopefuls(sent, replies, now_ms) {
+    if facts.required.get("merchant") is some(own)
+        and any above in sent.size..position { @sure_merchant(above, sent, replies) == own } {
+      continue
+    }
+
     essential.append(facts.essential.keys())
     if now_ms < @optional_cutoff_ms() { others.append(facts.awaited.keys()) }
   }
@@ -626,6 +642,10 @@ test "a screen with retries matches the model" {
 
 test "each retry is the model's, to the millisecond" {
   check_every_retry(retrying_world(each(0..1000)))
+}
+
+test "each retry is the model's when slots want the same merchants" {
+  check_every_retry(contested_world(each(0..500)))
 }
 
 test "the rules for retries hold when calls are lost or late, in any order" (seed: u16) {
