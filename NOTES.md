@@ -20,6 +20,7 @@
 10. No card runs out of time before its own slot's deadline.
 11. An answer that the trace shows was due in time is used, however busy or paused the machine is.
 12. No batch waits out the time of a slot that wants one of its keys.
+13. No retry is spent only for a card whose merchant a slot above is sure to use up.
 
 ## Other rules
 - A field that's blank in a record counts as missing.
@@ -31,6 +32,8 @@
 - A key that several cards need takes the best of its places in the order of retries. If a high slot
   could do without it and a low one requires it, that's the low slot's place among required keys.
 - An optional field that has lost one of its parts for good makes no key needed.
+- Only a slot that's been sent rules a card out. So a slot's best card may itself be sure to lose its
+  merchant, and that doesn't make the next card's merchant sure to be used up.
 - A failed key that no card needs stays waiting while it could still be retried. So an optional
   field whose call fails after `optional_by_ms` may be said not to have arrived in time.
 - When a service's last retry is sent, its other failed keys fail at once. Their cards get no more

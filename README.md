@@ -23,7 +23,7 @@ follows: a `card` line for each candidate, a `call` line for each call, and `don
 `chosen`, `failed`, `ruled_out`, `out_of_time`, or `outranked` for a card below the winner.
 
 So that two runs can be compared, `--no-times` leaves out `at_ms`, `started_ms`, `sent_ms` and
-`ended_ms`.
+`ended_ms`. Events that are due together may come in either order, so two runs can still differ.
 
 The exit code is 0 for a finished screen, even with empty slots, 2 for input that can't be used,
 and 3 if the output was lost.
@@ -87,9 +87,12 @@ service that isn't named gets no retries.
   is retried twice, or at or after the deadline.
 - **Needed** means that a card is waiting on the key, directly or through later lookups, for its
   merchant or a required field or, before `optional_by_ms`, an optional one. The card must have had
-  its turn to start, and still have a chance of being shown.
+  its turn to start, and still have a chance of being shown. It needs nothing while a slot above is
+  sure to use up its merchant: that is, while that slot's best card which hasn't failed or been ruled
+  out has the same merchant, and all of its required fields.
 - **The budget.** A service gets at most `max_calls` retries for one screen. Keys for a merchant or
-  a required field go first, and then it's by higher slot, better card and earlier lookup.
+  a required field go first, and then it's by higher slot, better card and earlier lookup. Retries
+  go key by key, so a budget may run out partway through a card.
 - **Answers.** A key's first answer stands, even if it's that there's no record. A lookup has failed
   only when all of its calls have and no retry can be sent. Until then, its card is waiting.
 - **The trace.** A retry's `call` line ends with `retry_of`, the place of its key's first call among

@@ -9,6 +9,7 @@ pub data CardId { slot: Size, rank: Size }
 
 pub data Plan {
   wanted: List<(CardId, List<Query>)> = [],
+  doomed: Set<CardId> = Set(),   // The cards whose merchant a slot above is sure to use up.
   next_start: Duration? = none,  // When the next card that's held back is due to start.
 }
 
@@ -23,10 +24,11 @@ pub fn plan(screen: Screen, answers: Answers, now: Duration) -> Plan {
   claim if result.next_start is some(time) { time > now }
 
   var plan = Plan {}, above = Rivals {}
+  var used_up = Set<Text>()  // The merchants of the slots above whose best card is ready.
   for slot in screen.sent.size..screen.layout.slots.size {
     invariant slot == screen.sent.size or plan.covers(screen, answers)
 
-    var has_turn = true, contenders = Rivals {}
+    var has_turn = true, contenders = Rivals {}, is_best = true, sure: Text? = none
     for rank, card in screen.layout.slots[slot].cards {
       invariant plan.covers(screen, answers)
         or (slot == screen.sent.size and has_turn and every higher in 0..rank {
@@ -46,12 +48,19 @@ pub fn plan(screen: Screen, answers: Answers, now: Duration) -> Plan {
         plan.wanted.push((CardId { slot, rank }, progress.unanswered))
       }
 
+      if progress.merchant is some(merchant) {
+        if used_up.has(merchant) { plan.doomed.add(CardId { slot, rank }) }
+        if is_best and progress.state is :ready(_) { sure = merchant }
+      }
+
       has_turn = false
+      is_best = false
       contenders.add(card, progress)
       if progress.state is :ready(_) and not above.may_take(progress.merchant) { break }
     }
 
     above.add_all(contenders)
+    if sure is some(merchant) { used_up.add(merchant) }
   }
 
   plan

@@ -5,10 +5,12 @@ import ./lookups { Answers, Link, Query }
 import ./templates { Template, refers_within }
 
 // Returns each key that a card needs, once, with the most urgent first. The plan has just the cards
-// that have had their turn and still have a chance, by slot and then by rank.
+// that have had their turn and haven't been dropped, by slot and then by rank.
 pub fn needed(layout: Layout, plan: Plan, answers: Answers, now: Duration) -> List<Query> {
   var required = Set<Query>(), optional = List<Query>()
   for (id, _) in plan.wanted {
+    if plan.doomed.has(id) { continue }
+
     card = layout.slots[id.slot].cards[id.rank]
     links = lookups.follow(card.lookups, answers)
 

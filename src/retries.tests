@@ -61,3 +61,21 @@ test "a card that has failed or been ruled out needs nothing" {
   answers[shop("b")] = each(found([("id", "m1")]), :no_record)
   expect needed_keys([[shop_card("top")], [shop_card("d")], [card, plain_card]], answers) == ["d"]
 }
+
+test "a card needs nothing while a slot above is sure to use up its merchant, but others may" {
+  card = card_with(`"merchant": "m1", "required": {"t": "{c.name} {a.name}"}`)
+  slots: List<List<Text>> = [[shop_card("top")], [shop_card("d")], [card], [shop_card("c")]]
+  expect needed_keys(slots, shop_answers([("d", "m1")])) == ["top", "c"]
+  expect needed_keys(slots, shop_answers([("d", "m2")])) == ["top", "a", "c"]
+}
+
+test "only a slot's best remaining card is sure of its merchant, and only for the slots below" {
+  card = card_with(`"merchant": "m1", "required": {"t": "{c.name}"}`)
+  var answers = shop_answers([("d", "m1")])
+  expect needed_keys([[shop_card("top")], [shop_card("d"), card]], answers, 200ms) == ["top", "c"]
+
+  slots: List<List<Text>> = [[shop_card("top")], [shop_card("e"), shop_card("d")], [card]]
+  expect needed_keys(slots, answers, 200ms) == ["top", "e", "c"]
+  answers[shop("e")] = :no_record
+  expect needed_keys(slots, answers, 200ms) == ["top"]
+}

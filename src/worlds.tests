@@ -362,7 +362,10 @@ pub fn hurried_world(seed: Int) -> World {
 // A world with retries and five slots, in which many cards know their merchant without a lookup.
 pub fn contested_world(seed: Int) -> World {
   var world = retrying_world(seed), rng = random.new(seed + 3_000_000)
-  for _ in 0..2 { world.slots.push(List.filled_by(2, _ => any_candidate(edit rng))) }
+  for _ in 0..2 {
+    world.slots.push(List.filled_by(2, _ => any_candidate(edit rng)))
+  }
+
   for edit cards in world.slots {
     for edit card in cards {
       if rng.below(3) > 0 { card.chain = [] }
