@@ -508,7 +508,7 @@ test "a slot may have no time, or run out of it and leave its merchant to a lowe
     `
   expected = prints(`
     {"type":"slot","slot":"top","card":"plain","fields":{"title":"Where to?"}}
-    {"type":"slot","slot":"mid"}
+    {"type":"slot","slot":"mid","fields":{}}
     {"type":"slot","slot":"low","card":"again","merchant":"pho","fields":{"title":"Pho"}}
     {"type":"card","slot":"top","card":"popular","verdict":"out_of_time","why":"no title: shops/b wasn't asked for in time"}
     {"type":"card","slot":"top","card":"plain","verdict":"chosen","why":"every higher card was dropped"}
@@ -742,7 +742,7 @@ test "a card whose merchant a slot above is sure to use up gets no retry" with s
   expected = prints(`
     {"type":"slot","slot":"top","card":"again","fields":{"title":"Order again"}}
     {"type":"slot","slot":"two","card":"promo","merchant":"deli","fields":{"title":"Deli week"}}
-    {"type":"slot","slot":"three"}
+    {"type":"slot","slot":"three","fields":{}}
     {"type":"slot","slot":"four","card":"market","fields":{"title":"Market"}}
     {"type":"card","slot":"top","card":"again","verdict":"chosen","why":"first choice"}
     {"type":"card","slot":"two","card":"promo","verdict":"chosen","why":"first choice"}
@@ -778,7 +778,7 @@ test "a fallback isn't sure to use up its merchant while a better card is waitin
   expected = prints(`
     {"type":"slot","slot":"top","card":"again","fields":{"title":"Order again"}}
     {"type":"slot","slot":"mid","card":"deli","merchant":"deli","fields":{"title":"Deli"}}
-    {"type":"slot","slot":"low"}
+    {"type":"slot","slot":"low","fields":{}}
     {"type":"card","slot":"top","card":"again","verdict":"chosen","why":"first choice"}
     {"type":"card","slot":"top","card":"promo","verdict":"outranked","why":"again ranks higher, and was shown"}
     {"type":"card","slot":"mid","card":"deli","verdict":"chosen","why":"first choice"}
@@ -814,9 +814,9 @@ test "a card that's waiting only for an optional field is sure to use up its mer
     `
   expected = prints(`
     {"type":"slot","slot":"top","card":"promo","merchant":"deli","fields":{"title":"Deli week","note":"Order again"}}
-    {"type":"slot","slot":"mid"}
+    {"type":"slot","slot":"mid","fields":{}}
     {"type":"slot","slot":"low","card":"market","fields":{"title":"Market"}}
-    {"type":"slot","slot":"spare"}
+    {"type":"slot","slot":"spare","fields":{}}
     {"type":"card","slot":"top","card":"promo","verdict":"chosen","why":"first choice"}
     {"type":"card","slot":"mid","card":"deli","verdict":"ruled_out","why":"merchant deli is already in top"}
     {"type":"card","slot":"low","card":"market","verdict":"chosen","why":"first choice"}

@@ -30,7 +30,7 @@ fn finished_assembly() -> Assembly {
   ])
 }
 
-test "a slot's line has its card, or only its name if it's empty" {
+test "a slot's line has its card, and has `fields` even if it's empty" {
   screen = finished_assembly().screen
   expect slot_line(screen.layout.slots[0], screen.sent[0]).printed()
     == `
@@ -38,7 +38,7 @@ test "a slot's line has its card, or only its name if it's empty" {
       `
       + "\n"
   expect slot_line(screen.layout.slots[1], screen.sent[1]).printed()
-    == `{"type":"slot","slot":"s1","at_ms":45}` + "\n"
+    == `{"type":"slot","slot":"s1","at_ms":45,"fields":{}}` + "\n"
 }
 
 test "a card that has no fields is still shown with that member" {
