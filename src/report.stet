@@ -60,7 +60,7 @@ pub fn slot_line(slot: Slot, choice: Choice) -> Line {
         and line.fields is some(fields)
         and identical(fields, shown.fields)
     } else {
-      line.card is none and line.merchant is none and line.fields is none
+      line.card is none and line.merchant is none and line.fields is some(fields) and fields.is_empty()
     }
 
   content = choice.shown else return :slot(SlotLine { slot: slot.name, at_ms: choice.at.ms() })

@@ -304,6 +304,7 @@ fn read_output(printed: Str, take fetched: List<Call>) -> Output {
     match json.decode<Line>(text) {
       :slot(line) => {
         expect output.cards.is_empty()  // The trace comes last.
+        expect text.contains(`"fields":{`)  // An app may read this on every slot.
         output.slots.push(line)
       }
       :card(line) => output.cards.push(line)
