@@ -1,8 +1,7 @@
 # Notes
 
 ## Open questions
-- Should an empty slot's line have `"fields":{}`? It used to, but a case in the ticket on slots'
-  deadlines shows it without, so now it doesn't. A card that's shown always has `fields`, even `{}`.
+None.
 
 ## Rules that must always hold
 1. A slot never changes once it's been sent, and slots arrive from the top down, each once.

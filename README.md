@@ -18,9 +18,9 @@ object to a line. Here is part of it (times vary a little):
     {"type":"call","service":"orders","keys":["ann"],"sent_ms":5,"outcome":"abandoned"}
     {"type":"done","slots":3,"empty_slots":0,"calls":7,"keys":7}
 
-The `slot` lines come first, and a slot with nothing to show has no `card` or `fields`. The trace
-follows: a `card` line for each candidate, a `call` line for each call, and `done`. A verdict is
-`chosen`, `failed`, `ruled_out`, `out_of_time`, or `outranked` for a card below the winner.
+The `slot` lines come first, and a slot with nothing to show has `"fields":{}` and no `card`. The
+trace follows: a `card` line for each candidate, a `call` line for each call, and `done`. A verdict
+is `chosen`, `failed`, `ruled_out`, `out_of_time`, or `outranked` for a card below the winner.
 
 So that two runs can be compared, `--no-times` leaves out `at_ms`, `started_ms`, `sent_ms` and
 `ended_ms`. Events that are due together may come in either order, so two runs can still differ.

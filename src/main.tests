@@ -27,7 +27,7 @@ fn with_examples(scene: fn()) {
 // The slots and the verdicts in some output, in a few words each.
 fn summary(output: Str) -> List<Text> {
   output.lines().filter_map(text => match json.decode<Line>(text) {
-    :slot(line) => "{line.at_ms} ms: {(line.fields else Map()).values().join(", ")}"
+    :slot(line) => "{line.at_ms} ms: {line.fields.values().join(", ")}"
     :card(line) => "{line.card} {line.verdict.name}"
     :call(_) => none
     :done(line) => "{line.keys} keys in {line.calls} calls"

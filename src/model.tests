@@ -87,7 +87,7 @@ fn excuse(name: Str, fact: Fact, asked: Set<Text>) -> Text? {
 data Pick {
   card: Text? = none,
   merchant: Text? = none,
-  fields: Map<Text, Text>? = none,
+  fields: Map<Text, Text> = Map(),
   verdicts: List<(Verdict, Text)> = [],
 }
 

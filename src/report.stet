@@ -17,7 +17,7 @@ pub data SlotLine {
   at_ms: Int,
   card: Text? = none,
   merchant: Text? = none,
-  fields: Map<Text, Text>? = none,
+  fields: Map<Text, Text>,
 }
 
 pub type Verdict = chosen | failed | ruled_out | out_of_time | outranked
@@ -57,13 +57,13 @@ pub fn slot_line(slot: Slot, choice: Choice) -> Line {
       slot.cards.get(choice.dropped.size) is some(winner)
         and line.card == winner.name
         and line.merchant == shown.merchant
-        and line.fields is some(fields)
-        and identical(fields, shown.fields)
+        and identical(line.fields, shown.fields)
     } else {
-      line.card is none and line.merchant is none and line.fields is some(fields) and fields.is_empty()
+      line.card is none and line.merchant is none and line.fields.is_empty()
     }
 
-  content = choice.shown else return :slot(SlotLine { slot: slot.name, at_ms: choice.at.ms() })
+  content = choice.shown
+    else return :slot(SlotLine { slot: slot.name, at_ms: choice.at.ms(), fields: Map() })
   :slot(SlotLine {
     slot: slot.name,
     at_ms: choice.at.ms(),

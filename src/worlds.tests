@@ -303,7 +303,7 @@ fn read_output(printed: Str, take fetched: List<Call>) -> Output {
   for text in printed.lines() {
     match json.decode<Line>(text) {
       :slot(line) => {
-        expect output.cards.is_empty()  // The trace comes last.
+        expect output.cards.is_empty()      // The trace comes last.
         expect text.contains(`"fields":{`)  // An app may read this on every slot.
         output.slots.push(line)
       }
