@@ -27,7 +27,8 @@ test "times that aren't given follow from the deadline" {
 test "a card may set its own start, up to the deadline" {
   layout = read_text(with_cards(`{"name": "a", "start_by_ms": 400, "required": {}}`))
   expect layout.slots[0].cards[0].start_by == 400ms
-  expect complaint(`"start_by_ms": 401, "required": {}`) == "start_by_ms is after the deadline"
+  expect complaint(`"start_by_ms": 401, "required": {}`)
+    == "start_by_ms is after its slot's deadline"
 }
 
 test "a layout may set its own window, and its wait for optional fields up to the deadline" {
@@ -70,7 +71,7 @@ test "a slot's deadline sets when its cards start, but not the wait for optional
 test "a card can't start after its slot's deadline" {
   expect read_hurried(200, start_by_ms: 200).slots[1].cards[2].start_by == 200ms
   expect read_hurried(200, start_by_ms: 201) fails Invalid {
-    message: `slot "low": card "c": start_by_ms is after the deadline`,
+    message: `slot "low": card "c": start_by_ms is after its slot's deadline`,
   }
 }
 

@@ -575,8 +575,9 @@ test "a start after its slot's deadline is refused" with scenarios {
   services_json = `
     {"shops": {"latency_ms": 50, "records": {"a": {"name": "Pho"}, "b": {"name": "Deli"}}}}
     `
-  expected =
-    refused(`can't use the layout: slot "errand": card "deli": start_by_ms is after the deadline`)
+  expected = refused(
+    `can't use the layout: slot "errand": card "deli": start_by_ms is after its slot's deadline`
+  )
   expect_rehearsal(layout_json, services_json, expected)
 }
 
