@@ -75,6 +75,31 @@ test "a card can't start after its slot's deadline" {
   }
 }
 
+test "a time is refused just if it's after a deadline, and the message says whose" {
+  (own_ms, time_ms) = (each(none, 0, 200, 400), each(0, 1, 200, 201, 400, 401))
+  (member, deadline_ms, whose) = each(
+    ("optional_by_ms", 400, "the"),
+    ("deadline_ms", 400, "the layout's"),
+    ("start_by_ms", own_ms else 400, "its slot's"),
+  )
+
+  var times: Map<Text, Int?> =
+    Map.of_pairs([("optional_by_ms", none), ("deadline_ms", own_ms), ("start_by_ms", none)])
+  times[member] = time_ms
+  source = """
+    \{"deadline_ms": 400, "optional_by_ms": {json.encode(times["optional_by_ms"])}, "slots": [
+      \{"name": "top", "deadline_ms": {json.encode(times["deadline_ms"])}, "cards": [
+        \{"name": "a", "required": \{}, "start_by_ms": {json.encode(times["start_by_ms"])}}]}]}
+    """
+  _ = read_text(source) catch Invalid(e) {
+    expect time_ms > deadline_ms
+    expect e.message.contains(member) and e.message.ends_with(" {whose} deadline")
+    return
+  }
+
+  expect time_ms <= deadline_ms
+}
+
 fn read_retry_text(retry: Str) -> Map<Text, RetryPolicy> {
   read_text(`{"deadline_ms": 9, "slots": [], "retry": ` + retry + `}`).retry
 }
