@@ -88,7 +88,7 @@ pub fn read(source: [u8], services: Set<Text>) -> Layout {
 
   Layout {
     deadline,
-    optional_by: time_within(given.optional_by_ms, deadline, "optional_by_ms")
+    optional_by: time_within(given.optional_by_ms, deadline, "optional_by_ms", "the deadline")
       else deadline - deadline / 4,
     batch_window: Duration.from_ms(given.batch_window_ms),
     retry: read_retry(given.retry, given.deadline_ms, services),
@@ -130,7 +130,7 @@ fn read_slot(given: SlotJson, layout_deadline_ms: Milliseconds, services: Set<Te
   for rank, card in given.cards {
     cards.push(
       {
-        start_by = time_within(card.start_by_ms, deadline, "start_by_ms")
+        start_by = time_within(card.start_by_ms, deadline, "start_by_ms", "its slot's deadline")
           else usual_start(rank, given.cards.size, deadline)
         read_card(card, start_by, services)
       } catch e {
@@ -186,9 +186,17 @@ fn read_template(source: Str, lookup_names: [Text], subject: Str) -> Template {
   }
 }
 
-fn time_within(given: Milliseconds?, deadline: Duration, setting: Str) -> Duration? {
+fn time_within(
+  given: Milliseconds?,
+  deadline: Duration,
+  setting: Str,
+  deadline_name: Str,
+) -> Duration? {
   time = Duration.from_ms(try given)
-  if time > deadline { fail Invalid { message: "{setting} is after the deadline" } }
+  if time > deadline {
+    fail Invalid { message: "{setting} is after {deadline_name}" }
+  }
+
   time
 }
 
