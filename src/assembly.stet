@@ -147,6 +147,7 @@ fn Assembly.send_first_calls(
 
   var ready = List<Call>()
   for done, (card, queries) in plan.wanted {
+    invariant @batcher.has_released(ready, old @batcher)
     invariant every (_, earlier) in plan.wanted[..done] {
       every query in earlier { @batcher.has_taken(query) }
     }
@@ -159,22 +160,17 @@ fn Assembly.send_first_calls(
     if not @started.has(card) { @started[card] = now }
     deadline = @screen.layout.slots[card.slot].deadline
     for query in queries {
+      invariant @batcher.has_released(ready, old @batcher)
+
       if @batcher.add(query, now, deadline) is some(call) { ready.push(call) }
     }
   }
 
   ready.append(@batcher.take_due(now))
+  prove @batcher.has_released(ready, old @batcher)
+
   delay = time_since_now()
-  for done, call in ready {
-    invariant @ledger.adds_first_calls_to(old @ledger)
-    invariant every query: Query {
-      @batcher.has_sent(query)
-        == (@ledger.has_asked(query) or any later in done..ready.size { ready[later].asks(query) })
-    }
-
-    @ledger.send(call, now + delay)
-  }
-
+  @ledger.send_all(ready, now + delay)
   delay
 }
 

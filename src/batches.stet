@@ -69,15 +69,7 @@ pub fn Batcher.add(edit self, query: Query, now: Duration, slot_deadline: Durati
 
 // Closes the batches that have waited long enough, and returns their calls.
 pub fn Batcher.take_due(edit self, now: Duration) -> List<Call> {
-  claim every call in result { (old self).may_send(call) }
-  claim every j in 0..result.size {
-    every i in 0..j { result[i].service != result[j].service }
-  }
-
-  claim every query: Query {
-    @has_sent(query) == ((old self).has_sent(query) or any call in result { call.asks(query) })
-  }
-
+  claim @has_released(result, old self)
   claim every query: Query { @has_taken(query) == (old self).has_taken(query) }
   claim @has_none_due(now) and @keeps_time(old self, now)
 
@@ -107,14 +99,38 @@ pub spec fn Batcher.has_none_due(self, time: Duration) -> Bool {
   every _, batch in @open { batch.due > time }
 }
 
-// No batch has been put off, and one that was opened now waits for at most the window, and for at
-// most half of the time that's left.
+// No key has been put off, and one that was added now waits for at most the window, and for at most
+// half of the time that's left.
 pub spec fn Batcher.keeps_time(self, earlier: Batcher, now: Duration) -> Bool {
-  every service, batch in @open {
-    (earlier.open.get(service) is some(was) and batch.due <= was.due)
-      or (batch.due <= now + @window
-        and batch.due <= now + (@deadline - now) / 2
-        and every key in batch.keys { not earlier.has_taken(Query { service, key }) })
+  every query: Query {
+    if @due_time(query) is some(due) {
+      if earlier.has_taken(query) {
+        earlier.due_time(query) is some(was) and due <= was
+      } else {
+        due <= now + @window and due <= now + (@deadline - now) / 2
+      }
+    }
+  }
+}
+
+// When the query will be sent, if it's in an open batch.
+pub spec fn Batcher.due_time(self, query: Query) -> Duration? {
+  batch = try @open.get(query.service)
+  if batch.keys.has(query.key) { batch.due } else { none }
+}
+
+// These calls are just what it has sent since then, and no two of them share a key.
+pub spec fn Batcher.has_released(self, calls: [Call], earlier: Batcher) -> Bool {
+  (every call in calls { earlier.may_send(call) }) and are_disjoint(calls) and every query: Query {
+    @has_sent(query) == (earlier.has_sent(query) or any call in calls { call.asks(query) })
+  }
+}
+
+pub spec fn are_disjoint(calls: [Call]) -> Bool {
+  every j in 0..calls.size {
+    every i in 0..j {
+      every query: Query { not (calls[i].asks(query) and calls[j].asks(query)) }
+    }
   }
 }
 

@@ -125,6 +125,31 @@ pub fn Ledger.send(edit self, take call: Call, now: Duration) {
   @calls.push(CallRecord { call, sent_at: now })
 }
 
+// Records first calls that leave together.
+pub fn Ledger.send_all(edit self, calls: [Call], now: Duration) {
+  proved require batches.are_disjoint(calls) and every call in calls {
+    every query: Query { not (call.asks(query) and @has_asked(query)) }
+  }
+
+  claim @adds_first_calls_to(old self) and @calls.size == old @calls.size + calls.size
+  claim every number in old @calls.size..@calls.size {
+    @calls[number].call == calls[number - old @calls.size] and @calls[number].sent_at == now
+  }
+
+  claim every query: Query {
+    @has_asked(query) == ((old self).has_asked(query) or any call in calls { call.asks(query) })
+  }
+
+  for done, call in calls {
+    invariant every query: Query {
+      @has_asked(query)
+        == ((old self).has_asked(query) or any earlier in 0..done { calls[earlier].asks(query) })
+    }
+
+    @send(call, now)
+  }
+}
+
 // Records a second call for the key, if it's due for one and may have one. The call leaves `delay`
 // after now, which has to be before the deadline too. Returns whether it did.
 pub fn Ledger.retry(edit self, query: Query, now: Duration, delay: Delay = 0s) -> Bool {
