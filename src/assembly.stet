@@ -102,6 +102,19 @@ pub fn Assembly.advance(
       and (now >= @screen.layout.optional_by or wake_at <= @screen.layout.optional_by)
   }
 
+  // No batch waits out the time of that card's slot, or of any other that wants one of its keys.
+  claim if @screen.layout.slots.get(@screen.sent.size) is some(slot) {
+    every query: Query {
+      if @screen.is_waiting_for(query, @ledger.answers) {
+        @batcher.is_in_time(query, now, slot.deadline)
+      }
+    }
+  }
+
+  claim if result is not none {
+    are_in_time(@batcher, fallbacks.plan(@screen, @ledger.answers, now).wanted, @screen.layout, now)
+  }
+
   // No lookup waits in a batch for more than the window, or for over half of its time.
   claim @batcher.keeps_time(old @batcher, now)
 
@@ -139,19 +152,14 @@ fn Assembly.send_first_calls(
 ) -> Delay {
   claim @ledger.has_sent_from(old @ledger.calls.size, now)
   claim identical(@screen, old @screen) and @ledger.adds_first_calls_to(old @ledger)
-  claim every (_, queries) in plan.wanted {
-    every query in queries { @batcher.has_taken(query) }
-  }
+  claim are_in_time(@batcher, plan.wanted, @screen.layout, now)
 
   claim @batcher.has_none_due(now) and @batcher.keeps_time(old @batcher, now)
 
   var ready = List<Call>()
   for done, (card, queries) in plan.wanted {
     invariant @batcher.has_released(ready, old @batcher)
-    invariant every (_, earlier) in plan.wanted[..done] {
-      every query in earlier { @batcher.has_taken(query) }
-    }
-
+    invariant are_in_time(@batcher, plan.wanted[..done], @screen.layout, now)
     invariant @batcher.keeps_time(old @batcher, now)
     invariant every query: Query {
       if (old @batcher).has_taken(query) { @batcher.has_taken(query) }
@@ -159,7 +167,9 @@ fn Assembly.send_first_calls(
 
     if not @started.has(card) { @started[card] = now }
     deadline = @screen.layout.slots[card.slot].deadline
-    for query in queries {
+    for count, query in queries {
+      invariant are_in_time(@batcher, plan.wanted[..done], @screen.layout, now)
+      invariant every earlier in queries[..count] { @batcher.is_in_time(earlier, now, deadline) }
       invariant @batcher.has_released(ready, old @batcher)
 
       if @batcher.add(query, now, deadline) is some(call) { ready.push(call) }
@@ -210,6 +220,18 @@ pub fn Assembly.receive(edit self, call_number: Size, reply: Reply, now: Duratio
     and identical(@started, old @started)
 
   @ledger.receive(call_number, reply, now)
+}
+
+spec fn are_in_time(
+  batcher: Batcher,
+  wanted: [(CardId, List<Query>)],
+  layout: Layout,
+  now: Duration,
+) -> Bool {
+  every (card, queries) in wanted {
+    layout.slots.get(card.slot) is some(slot)
+      and every query in queries { batcher.is_in_time(query, now, slot.deadline) }
+  }
 }
 
 // Each retry from this number on is for a key that was due for one by the time that it was sent.

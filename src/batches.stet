@@ -48,7 +48,7 @@ pub fn Batcher.add(edit self, query: Query, now: Duration, slot_deadline: Durati
     @has_taken(other) == ((old self).has_taken(other) or other == query)
   }
 
-  claim @keeps_time(old self, now)
+  claim @keeps_time(old self, now) and @is_in_time(query, now, slot_deadline)
 
   // Near a deadline, a whole window would leave the service no time to answer.
   deadline = if now < slot_deadline { slot_deadline } else { @deadline }
@@ -111,6 +111,15 @@ pub spec fn Batcher.keeps_time(self, earlier: Batcher, now: Duration) -> Bool {
       }
     }
   }
+}
+
+// The query has been taken. If it's still in a batch, and this deadline hasn't come, it's due
+// before then, and no later than halfway there.
+pub spec fn Batcher.is_in_time(self, query: Query, now: Duration, deadline: Duration) -> Bool {
+  @has_taken(query)
+    and if now < deadline and @due_time(query) is some(due) {
+      due < deadline and due <= now + (deadline - now) / 2
+    }
 }
 
 // When the query will be sent, if it's in an open batch.

@@ -69,7 +69,7 @@ pub fn plan(screen: Screen, answers: Answers, now: Duration) -> Plan {
 spec fn Plan.covers(self, screen: Screen, answers: Answers) -> Bool {
   every query: Query {
     if screen.is_waiting_for(query, answers) {
-      any (_, queries) in @wanted { queries.has(query) }
+      any (card, queries) in @wanted { card.slot == screen.sent.size and queries.has(query) }
     }
   }
 }

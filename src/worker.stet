@@ -113,6 +113,15 @@ fn step(
       and (record.retry_of is none) == (sent.args.attempt is :first)
   }
 
+  // A reply is due as long after its call's `sent_ms` as its service said, and that never changes.
+  claim every number, due in old due_times { due_times.get(number) == due }
+  claim every count, sent in Services.send.calls {
+    number = (old assembly).ledger.calls.size + count
+    assembly.ledger.calls.get(number) is some(record)
+      and sent.result is some(latency)
+      and due_times.get(number) == Duration.from_ms(record.sent_at.ms()) + latency
+  }
+
   receive_due(edit assembly, due_times, now)
 
   first_slot = assembly.screen.sent.size
