@@ -81,6 +81,14 @@ pub fn Assembly.advance(
   claim has_timely_retries(@ledger, old @ledger.calls.size, now)
   claim if result is some(wake_at) { @ledger.has_none_due(now, wake_at) }
 
+  // No retry is spent only for cards that can't be shown.
+  claim every number in old @ledger.calls.size..@ledger.calls.size {
+    record = @ledger.calls[number]
+    record.retry_of is none or every query: Query {
+      if record.call.asks(query) { @screen.has_use_for(query, @ledger.answers) }
+    }
+  }
+
   // Each new slot is settled fairly, by the answers so far and the time that was given, and the
   // next one is held back only for a card that may still get its data.
   claim every position in old @screen.sent.size..@screen.sent.size {
@@ -124,7 +132,7 @@ pub fn Assembly.advance(
 
   plan = fallbacks.plan(@screen, @ledger.answers, now)
   needed: List<Query> = if @ledger.has_due_call(now) {
-    retries.needed(@screen.layout, plan, @ledger.answers, now)
+    retries.needed(@screen, plan, @ledger.answers, now)
   } else {
     []
   }
@@ -189,7 +197,9 @@ fn Assembly.send_first_calls(
 fn send_retries(edit ledger: Ledger, needed: [Query], now: Duration, delay: Delay) -> Bool {
   claim ledger.follows(old ledger) and ledger.only_adds_to(old ledger)
   claim every number in (old ledger).calls.size..ledger.calls.size {
-    ledger.calls[number].retry_of is not none
+    ledger.calls[number].retry_of is not none and every query: Query {
+      if ledger.calls[number].call.asks(query) { needed.has(query) }
+    }
   }
 
   claim every query: Query { ledger.has_asked(query) == (old ledger).has_asked(query) }

@@ -22,11 +22,18 @@ pub fn plan(screen: Screen, answers: Answers, now: Duration) -> Plan {
   // The card that holds up the screen never has to wait for its turn.
   claim result.covers(screen, answers)
   claim if result.next_start is some(time) { time > now }
+  claim result.marks_the_doomed(screen, answers)
 
   var plan = Plan {}, above = Rivals {}
   var used_up = Set<Text>()  // The merchants of the slots above whose best card is ready.
   for slot in screen.sent.size..screen.layout.slots.size {
     invariant slot == screen.sent.size or plan.covers(screen, answers)
+    invariant plan.marks_the_doomed(screen, answers)
+    invariant every higher in screen.sent.size..slot {
+      every merchant: Text {
+        if screen.is_sure_of(higher, merchant, answers) { used_up.has(merchant) }
+      }
+    }
 
     var has_turn = true, contenders = Rivals {}, is_best = true, sure: Text? = none
     for rank, card in screen.layout.slots[slot].cards {
@@ -34,6 +41,17 @@ pub fn plan(screen: Screen, answers: Answers, now: Duration) -> Plan {
         or (slot == screen.sent.size and has_turn and every higher in 0..rank {
           screen.is_out(screen.layout.slots[slot].cards[higher], answers)
         })
+
+      invariant plan.marks_the_doomed(screen, answers)
+      invariant if is_best {
+        every higher in 0..rank {
+          screen.is_out(screen.layout.slots[slot].cards[higher], answers)
+        }
+      } else {
+        every merchant: Text {
+          if screen.is_sure_of(slot, merchant, answers) { sure == merchant }
+        }
+      }
 
       progress = cards.assess(card, answers)
       has_turn = has_turn or now >= card.start_by
@@ -71,6 +89,17 @@ spec fn Plan.covers(self, screen: Screen, answers: Answers) -> Bool {
     if screen.is_waiting_for(query, answers) {
       any (card, queries) in @wanted { card.slot == screen.sent.size and queries.has(query) }
     }
+  }
+}
+
+// Each card that's wanted is still in the running, and is marked if it's doomed.
+pub spec fn Plan.marks_the_doomed(self, screen: Screen, answers: Answers) -> Bool {
+  every (id, _) in @wanted {
+    id.slot >= screen.sent.size
+      and screen.layout.slots.get(id.slot) is some(slot)
+      and slot.cards.get(id.rank) is some(card)
+      and not screen.is_out(card, answers)
+      and (@doomed.has(id) or not screen.is_doomed(id.slot, card, answers))
   }
 }
 

@@ -1,18 +1,29 @@
 // Decides which keys are worth a second call, and which of them go first when retries are scarce.
 import ./fallbacks { Plan }
-import ./layout { Card, Layout }
+import ./layout { Card }
 import ./lookups { Answers, Link, Query }
+import ./screen { Screen }
 import ./templates { Template, refers_within }
 
 // Returns each key that a card needs, once, with the most urgent first. The plan has just the cards
 // that have had their turn and haven't been dropped, by slot and then by rank.
-pub fn needed(layout: Layout, plan: Plan, answers: Answers, now: Duration) -> List<Query> {
+pub fn needed(screen: Screen, plan: Plan, answers: Answers, now: Duration) -> List<Query> {
+  proved require plan.marks_the_doomed(screen, answers)
+  claim every query in result { screen.has_use_for(query, answers) }
+
+  layout = screen.layout
   var required = Set<Query>(), optional = List<Query>()
   for (id, _) in plan.wanted {
+    invariant every query in required { screen.has_use_for(query, answers) }
+    invariant every query in optional { screen.has_use_for(query, answers) }
+
     if plan.doomed.has(id) { continue }
 
     card = layout.slots[id.slot].cards[id.rank]
     links = lookups.follow(card.lookups, answers)
+    prove every query: Query {
+      if links.has(:asks(query)) { screen.has_use_for(query, answers) }
+    }
 
     var essentials = card.required.map(field => field.value)
     if card.merchant is some(template) { essentials.push(template) }
@@ -31,6 +42,7 @@ pub fn needed(layout: Layout, plan: Plan, answers: Answers, now: Duration) -> Li
 // order of the card's lookups.
 fn awaited_by(values: [Template], card: Card, links: [Link], answers: Answers) -> List<Query> {
   proved require every value in values { refers_within(value, links.size) }
+  claim every query in result { links.has(:asks(query)) }
 
   var is_used = List.filled(links.size, false)
   for value in values {

@@ -8,7 +8,7 @@ fn needed_keys(
 ) -> List<Text> {
   var screen = Screen(layout_of(slots))
   screen.send_settled(answers, now)
-  needed(screen.layout, fallbacks.plan(screen, answers, now), answers, now).map(query => query.key)
+  needed(screen, fallbacks.plan(screen, answers, now), answers, now).map(query => query.key)
 }
 
 // A card that looks up a, b and c, and then a pair whose key is made from a and b.
