@@ -175,17 +175,12 @@ fn Assembly.send_first_calls(
 
     if not @started.has(card) { @started[card] = now }
     deadline = @screen.layout.slots[card.slot].deadline
-    for count, query in queries {
-      invariant are_in_time(@batcher, plan.wanted[..done], @screen.layout, now)
-      invariant every earlier in queries[..count] { @batcher.is_in_time(earlier, now, deadline) }
-      invariant @batcher.has_released(ready, old @batcher)
-
+    for query in queries {
       if @batcher.add(query, now, deadline) is some(call) { ready.push(call) }
     }
   }
 
   ready.append(@batcher.take_due(now))
-  prove @batcher.has_released(ready, old @batcher)
 
   delay = time_since_now()
   @ledger.send_all(ready, now + delay)

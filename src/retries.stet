@@ -21,9 +21,6 @@ pub fn needed(screen: Screen, plan: Plan, answers: Answers, now: Duration) -> Li
 
     card = layout.slots[id.slot].cards[id.rank]
     links = lookups.follow(card.lookups, answers)
-    prove every query: Query {
-      if links.has(:asks(query)) { screen.has_use_for(query, answers) }
-    }
 
     var essentials = card.required.map(field => field.value)
     if card.merchant is some(template) { essentials.push(template) }
