@@ -275,17 +275,8 @@ fn World.check(self, output: Output) {
     }
   }
 
-  // The services got the trace's calls, each once. One that's abandoned may not have got that far.
-  var unexplained = copy output.fetched
-  for line in output.calls {
-    if unexplained.find(Call { service: line.service, keys: line.keys }) is some(index) {
-      unexplained.remove(index)
-    } else {
-      expect line.outcome is :abandoned
-    }
-  }
-
-  expect unexplained.is_empty()
+  // The services got the trace's calls, each once and in order.
+  expect output.fetched == output.calls.map(line => Call { service: line.service, keys: line.keys })
 
   retries = output.calls.count(call => call.retry_of is not none)
   expect output.totals == [

@@ -131,25 +131,25 @@ test "a pause just as the first line is read loses no answer, and wastes no retr
   expect printed.lines().last() == `{"type":"done","slots":2,"empty_slots":0,"calls":1,"keys":1}`
 }
 
-// Time passes only when the clock is read, and this much of it before each reading but the first.
-shared type SlowClock { step: Duration, has_started: Bool = false }
+// The machine stalls for this long before each reading of the clock but the first.
+shared type SlowClock { stall: Duration, has_started: Bool = false }
 
 SlowClock is Clock {
   forward now, monotonic_micros
 
   fn monotonic(edit self) -> MonotonicTime {
-    if @has_started { sim.block_core(@step) }
+    if @has_started { sim.block_core(@stall) }
     @has_started = true
     Clock.monotonic()
   }
 }
 
 // The trace of one slot that needs a key from shops, if deciding on its call takes this long.
-fn trace_when_slow(step: Duration) -> List<Text> {
+fn trace_when_slow(stall: Duration) -> List<Text> {
   sim.set_max_delay(0ms)
   layout = layout_of([[shop_card("slow")]], deadlines_ms: [200])
   var printed = ""
-  with Services = services.read_stand_ins(stand_ins), Clock = SlowClock { step } {
+  with Services = services.read_stand_ins(stand_ins), Clock = SlowClock { stall } {
     run(Assembly(layout, Map.of_pairs([("shops", 1)])), text => printed.add(text))
   }
 
