@@ -70,6 +70,10 @@ pub fn Batcher.add(edit self, query: Query, now: Duration, slot_deadline: Durati
 // Closes the batches that have waited long enough, and returns their calls.
 pub fn Batcher.take_due(edit self, now: Duration) -> List<Call> {
   claim @has_released(result, old self)
+  claim every j in 0..result.size {
+    every i in 0..j { result[i].service != result[j].service }
+  }
+
   claim every query: Query { @has_taken(query) == (old self).has_taken(query) }
   claim @has_none_due(now) and @keeps_time(old self, now)
 
