@@ -44,7 +44,8 @@ None.
 - An answer that's due exactly at a deadline is in time, and one that's due exactly at `after_ms`
   causes no retry. A late answer is used too if it's due by the time that its slot is settled.
 - Calls that are decided on together leave together, once the deciding is done. If the deadline has
-  come by then, first calls still leave, but retries don't.
+  come by then, first calls still leave, but retries don't. A slot whose deadline passed meanwhile is
+  settled as of when they left.
 - A slow reader delays the output, but not the lookups or the choices. `at_ms` is when a slot was
   settled.
 - The trace says that a lookup "didn't arrive in time" only if its first call's `sent_ms` is before

@@ -129,7 +129,7 @@ The numbers are those of the rules in NOTES.md.
 
 | Rule | Proved | Only tested |
 |-|-|-|
-| 1 | Slots are settled from the top down, and no later time or reply changes one. The line that's made for a slot has its winner's name and content. | |
+| 1 | Slots are settled from the top down, and no later time or reply changes one. The line that's made for a slot has its winner's name and content, or empty `fields` if there's no winner. | |
 | 2 | No two slots show the same merchant id. A card's id comes from its own template and lookups. | |
 | 3 | A chosen card has all of its required fields. Each is its template, filled in from the card's own lookups. | |
 | 4 | A card loses to a lower one only if data that it requires can't come, a slot above shows its merchant, or it's still waiting once its slot's deadline has come. The card that holds up the screen has each lookup sent or batched as soon as its key is known. | When other cards start their lookups. |
@@ -139,11 +139,14 @@ The numbers are those of the rules in NOTES.md.
 | 8 | A lookup fails as soon as all of its calls have failed and it can't be retried, and no sooner. It can't be retried if it has been already, its service has no retries left, or the deadline has come. | |
 | 9 | A key's answer is the first that one of its own calls gave. It never changes, and no later call asks for that key. | |
 | 10 | No card is `out_of_time` before its slot's deadline. | |
+| 11 | A reply is due as long after its call's `sent_ms` as its service said. Each time the core is asked to decide, every call whose reply is due has ended. This is proved of the step that drives the core. | That `sent_ms` is when the call left, that the stand-ins give the right times, and that the core gets each call's own reply. |
+| 12 | If the card that holds up the screen wants a key, that key has been sent or its batch is due no later than halfway to the slot's deadline. So it is for every other card that the core has started, if its slot's deadline is still to come. A batch is never put off. | Which other cards have started, and so want their keys. |
+| 13 | A key is retried only if a card of an unsent slot looks it up, and that card hasn't failed or been ruled out, and no slot above is sure to use up its merchant. | That this card has had its turn and needs the key for a field or its merchant. |
 
 These are proved too:
 - A retry has one key, and is sent before the deadline. Its first call has failed, or is still open
-  `after_ms` after its `sent_ms`. But that time can be too early, and then so can the retry (see
-  REVIEWS.md). It's only tested that needed keys do get retried, at once and in order, and no others.
+  `after_ms` after its `sent_ms`. It's only tested that needed keys do get retried, at once and in
+  order, and no others.
 - The next slot is held back only while its best remaining card is waiting for data.
 - An optional field is left out only if it can't come, or is still missing once `optional_by_ms` or
   its slot's deadline has come.
@@ -154,11 +157,12 @@ These are proved too:
 - Following a card's lookups and filling in its templates never panics. It's only tested that the
   rest of the program doesn't panic or hang.
 
-The proofs assume the standard library's claims, and that memory doesn't run out. Each reply is
-checked at run time to be for a call that's still open.
+The proofs assume the standard library's claims, that memory doesn't run out, and that the code they
+are about returns. Each reply is checked at run time to be for a call that's still open.
 
 The tests compare generated screens with a plain model, which gives each slot's content and each
 card's verdict and reason, also with lost and late calls. Without those faults, it also checks when
-each slot is settled, and when each lookup and retry is sent. Other tests cover the stand-in services,
-and pause the whole program while calls are open. Scripts run the built program on 50,000 cards, with
-10,000 retries, with 10,000 slots that have their own deadlines, and through real pauses.
+each slot is settled, and when each batch and retry is sent. Other tests cover the stand-in services,
+and pause or stall the whole program at any point. Scripts run the built program on 50,000 cards,
+with 10,000 retries, with 10,000 slots that have their own deadlines, with 5,000 calls that are due
+just before the deadline, and through real pauses.
