@@ -1,10 +1,9 @@
 #!/usr/bin/env python3
 # Assembles 10,000 slots of 5 cards each, for a reader that's slow to start. Every slot ranks the
 # same merchant first, so all but the top one have to fall back.
-import json
-import os
-import subprocess
 import time
+
+from harness import finish, started
 
 SLOTS = 10_000
 CARDS = 5
@@ -32,25 +31,15 @@ picks = {
     for rank in range(CARDS)
 }
 shops = {pick["id"]: {"name": pick["id"].title()} for pick in picks.values()}
+services = {
+    "picks": {"latency_ms": 20, "max_batch": 50, "records": picks},
+    "shops": {"latency_ms": 20, "max_batch": 50, "records": shops},
+}
 
-with open("layout.json", "w") as file:
-    json.dump({"deadline_ms": 600_000, "slots": slots}, file)
-with open("services.json", "w") as file:
-    json.dump({
-        "picks": {"latency_ms": 20, "max_batch": 50, "records": picks},
-        "shops": {"latency_ms": 20, "max_batch": 50, "records": shops},
-    }, file)
-
-command = [os.environ["PROGRAM"], "layout.json", "services.json"]
-with subprocess.Popen(command, stdout=subprocess.PIPE) as process:
+with started({"deadline_ms": 600_000, "slots": slots}, services) as process:
     time.sleep(1)
-    try:
-        output, _ = process.communicate(timeout=50)
-    finally:
-        process.kill()
-assert process.returncode == 0, process.returncode
+    lines = finish(process)
 
-lines = [json.loads(line) for line in output.splitlines()]
 expected = ["favorite"] + [f"shop-{slot}-1" for slot in range(1, SLOTS)]
 assert [line["merchant"] for line in lines[:SLOTS]] == expected
 assert sum(line["type"] == "card" for line in lines) == SLOTS * CARDS
