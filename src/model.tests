@@ -3,9 +3,10 @@
 import sim
 import ./batches { Call }
 import ./report { CallLine, CallOutcome, CardLine, DoneLine, SlotLine, Verdict }
+import ./runs { Pause, deadline_ms }
 import ./worlds {
-  Candidate, Output, Pause, Service, Source, World, contested_world, crowded_world, deadline_ms,
-  hurried_world, retrying_world,
+  Candidate, Output, Service, Source, World, contested_world, crowded_world, hurried_world,
+  retrying_world,
 }
 
 // How each query has ended, by a name such as "a/1". One that isn't here has had no reply.
@@ -276,7 +277,8 @@ fn World.check(self, output: Output) {
   }
 
   // The services got the trace's calls, each once and in order.
-  expect output.fetched == output.calls.map(line => Call { service: line.service, keys: line.keys })
+  expect output.calls_received
+    == output.calls.map(line => Call { service: line.service, keys: line.keys })
 
   retries = output.calls.count(call => call.retry_of is not none)
   expect output.totals == [

@@ -7,8 +7,11 @@ const stand_ins = `
                        "c": [{"slow_ms": 600, "fails": true}], "d": []}}}
   `
 
-// Returns the reply to one call, and how long it took.
-fn timed_fetch(service: Str, keys: List<Text>, attempt: Attempt = :first) -> (Reply, Duration) {
+fn reply_and_latency(
+  service: Str,
+  keys: List<Text>,
+  attempt: Attempt = :first,
+) -> (Reply, Duration) {
   call = Call { service, keys }
   with Services = read_stand_ins(stand_ins) {
     latency = Services.send(call, attempt)
@@ -18,14 +21,16 @@ fn timed_fetch(service: Str, keys: List<Text>, attempt: Attempt = :first) -> (Re
 
 test "a stand-in returns the records that it has, after its latency" {
   record: Record = Map.of_pairs([("name", "Pho 9")])
-  expect timed_fetch("shops", ["a", "z"]) == (:answered(Map.of_pairs([("a", record)])), 40ms)
+  expect reply_and_latency("shops", ["a", "z"]) == (:answered(Map.of_pairs([("a", record)])), 40ms)
 }
 
-test "a slow key holds up its whole call" { expect timed_fetch("shops", ["a", "b"]).1 == 90ms }
+test "a slow key holds up its whole call" {
+  expect reply_and_latency("shops", ["a", "b"]).1 == 90ms
+}
 
 test "a call fails if the service is down, or is given too many keys" {
-  expect timed_fetch("orders", ["a"]) == (:failed, 10ms)
-  expect timed_fetch("shops", ["a", "y", "z"]) == (:failed, 40ms)
+  expect reply_and_latency("orders", ["a"]) == (:failed, 10ms)
+  expect reply_and_latency("shops", ["a", "y", "z"]) == (:failed, 40ms)
   expect read_stand_ins(stand_ins).batch_limits() == Map.of_pairs([("shops", 2)])
 }
 
@@ -34,7 +39,7 @@ test "a batch limit of 0 is refused" {
 }
 
 fn try_picks(keys: List<Text>, attempt: Attempt) -> Text {
-  (reply, time) = timed_fetch("picks", keys, attempt)
+  (reply, time) = reply_and_latency("picks", keys, attempt)
   if reply is :failed { "fails in {time}" } else { "answers in {time}" }
 }
 
@@ -49,7 +54,7 @@ test try_picks {
 }
 
 test "a service that's down fails every try" {
-  expect timed_fetch("orders", ["b"], each(Attempt.all)) == (:failed, 10ms)
+  expect reply_and_latency("orders", ["b"], each(Attempt.all)) == (:failed, 10ms)
 }
 
 test "a third try, a negative time or an unknown member is refused" {

@@ -1,23 +1,18 @@
 // Generated layouts and services, and what the program prints for them. model.tests judges it.
 import json { Json }
 import random
-import sim
-import tasks
 import ./assembly { Assembly }
 import ./batches { BatchLimit, Call }
 import ./layout
 import ./ledger { Reply }
 import ./report { CallLine, CallOutcome, CardLine, DoneLine, Line, SlotLine }
-import ./services { Attempt, Services }
-import ./worker
-
-pub const deadline_ms = 400
+import ./runs { Pause, Run, Stall, StallingClock, Time, deadline_ms, run_worker }
+import ./services
 
 // There are few services and keys, so that cards often share lookups and merchants.
 pub type Key = Int where 0 <= it < 3
 pub type Source = a | b | c
 pub type Health = quick | steady | down | stuck | slow(u8)
-pub type Time = Int where 0 <= it <= deadline_ms
 
 // A service has a record for every key but `absent`. Its field "next" is the key plus `shift`.
 pub data Service {
@@ -192,74 +187,26 @@ pub data Output {
   cards: List<CardLine> = [],
   calls: List<CallLine> = [],
   totals: List<DoneLine> = [],
-  fetched: List<Call>,  // What the services were really asked, whatever the trace says.
-}
-
-// A time in which the machine runs none of the program's tasks.
-pub data Pause { from_ms: Time, length_ms: Time }
-
-fn Pause.happen(self) {
-  _ = tasks.sleep(Duration.from_ms(@from_ms))
-  sim.block_core(Duration.from_ms(@length_ms))
+  calls_received: List<Call>,
 }
 
 pub fn World.assemble(self, pause: Pause? = none) -> Output {
   members = Source.all.map(source => "\"{source.name}\": {@services[Int(source)].json(source)}")
   stand_ins = services.read_stand_ins("\{{members.join(",")}}")
-  assembly = Assembly(layout.read(@layout_json(), stand_ins.names()), stand_ins.batch_limits())
-  var printed = ""
-  fetched = with Services = stand_ins {
-    with Services = Unreliable {} {
-      earlier = Services.send.calls.size
-      _ = tasks.all(
-        () => worker.run(assembly, text => printed.add(text)),
-        () => if pause is some(planned) { planned.happen() },
-      )
-
-      Services.send.calls[earlier..].map(sent => copy sent.args.call)
-    }
-  }
-
-  read_output(printed, fetched)
+  wanted = layout.read(@layout_json(), stand_ins.names())
+  read_output(run_worker(wanted, stand_ins, pause, _ => {}))
 }
 
-// Inside `simulate`, any call may be held up, lost or broken.
-type Unreliable {}
-
-Unreliable is Services {
-  fn send(self, call: Call, attempt: Attempt) -> Duration {
-    latency = Services.send(call, attempt)
-    if sim.should_fail("send", "lost") { return forever }
-    if sim.should_fail("send", "late") { return latency + 1ms * Sim.below(deadline_ms) }
-    latency
-  }
-
-  fn reply(self, call: Call, attempt: Attempt) -> Reply {
-    if sim.should_fail("reply") { :failed } else { Services.reply(call, attempt) }
-  }
-}
-
-// The machine often stalls just before or after the clock is read, so that the time has moved on
-// while the program was deciding what to do.
-shared type StallingClock { rng: random.Rng }
-
-StallingClock is Clock {
-  forward now, monotonic_micros
-
-  fn monotonic(edit self) -> MonotonicTime {
-    stall(edit @rng)
-    time = Clock.monotonic()
-    stall(edit @rng)
-    time
-  }
-}
-
-fn stall(edit rng: random.Rng) {
-  if rng.below(8) == 0 { sim.block_core(Duration.from_ms(1 + rng.below(150))) }
-}
-
+// The machine often stalls just before or after the clock is read.
 pub fn World.assemble_with_stalls(self, seed: Int) -> Output {
-  with Clock = StallingClock { rng: random.new(seed) } { @assemble() }
+  var rng = random.new(seed)
+  stalls =
+    List.filled_by(500, _ => Stall { before: any_stall(edit rng), after: any_stall(edit rng) })
+  with Clock = StallingClock(stalls) { @assemble() }
+}
+
+fn any_stall(edit rng: random.Rng) -> Duration {
+  if rng.below(8) == 0 { Duration.from_ms(1 + rng.below(150)) } else { 0s }
 }
 
 // Runs the assembly without the worker, so that a millisecond's replies all come before its
@@ -295,12 +242,12 @@ pub fn World.assemble_in_turns(self) -> Output {
   slots =
     List.filled_by(@slots.size, at => report.slot_line(screen.layout.slots[at], screen.sent[at]))
   printed = (slots + report.closing_trace(assembly)).map(line => line.printed()).join("")
-  read_output(printed, assembly.ledger.calls.map(record => record.call))
+  read_output(Run { printed, calls_received: assembly.ledger.calls.map(record => record.call) })
 }
 
-fn read_output(printed: Str, take fetched: List<Call>) -> Output {
-  var output = Output { fetched }
-  for text in printed.lines() {
+fn read_output(run: Run) -> Output {
+  var output = Output { calls_received: run.calls_received }
+  for text in run.printed.lines() {
     match json.decode<Line>(text) {
       :slot(line) => {
         expect output.cards.is_empty()      // The trace comes last.
