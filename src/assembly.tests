@@ -1,6 +1,6 @@
 import ./batches { Call }
 import ./layout { RetryPolicy }
-import ./samples { layout_of, plain_card, shop_card }
+import ./samples { assemble_without_replies, layout_of, plain_card, shop_card }
 
 fn shops(keys: [Str]) -> Reply {
   :answered(Map.of(keys, key => (Text(key), Map.of_pairs([("id", Text(key)), ("name", "Shop")]))))
@@ -43,8 +43,7 @@ test "with no replies, it wakes for each fallback and finishes at the deadline" 
 
 test "it wakes for a slot's deadline, and sends its batch halfway there" {
   slots: List<List<Text>> = [[shop_card("a")], [shop_card("b"), shop_card("c")]]
-  var assembly = Assembly(layout_of(slots, deadlines_ms: [4, 120]), Map()), now = 0ms
-  while assembly.advance(now) is some(wake_at) { now = wake_at }
+  assembly = assemble_without_replies(layout_of(slots, deadlines_ms: [4, 120]))
   expect assembly.screen.sent.map(choice => choice.at) == [4ms, 120ms]
   expect assembly.ledger.calls.map(record => record.sent_at) == [2ms, 65ms]
   expect assembly.ledger.calls[0].call.keys == ["a", "b"]
@@ -120,8 +119,7 @@ test "a card that misses a service's last retry falls back at once, and gets no 
 test "a slot that's held past its deadline by one above still gets retries" {
   var layout = layout_of([[shop_card("a")], [shop_card("b")]], deadlines_ms: [400, 30])
   layout.retry["shops"] = RetryPolicy { after: 60ms, max_calls: 2 }
-  var assembly = Assembly(layout, Map()), now = 0ms
-  while assembly.advance(now) is some(wake_at) { now = wake_at }
+  assembly = assemble_without_replies(layout)
   expect assembly.retried() == ["a", "b"]
 }
 

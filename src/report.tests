@@ -1,5 +1,5 @@
 import ./layout { RetryPolicy }
-import ./samples { layout_of, plain_card, shop_card }
+import ./samples { assemble_without_replies, layout_of, plain_card, shop_card }
 
 // The shops a and b are the same merchant, c has no name, d doesn't exist, and orders never
 // answers.
@@ -96,8 +96,7 @@ const rated_card = `
 
 test "a service isn't blamed for a lookup that was sent after its slot" {
   layout = layout_of([[rated_card], [shop_card("a")]])
-  var assembly = Assembly(Layout { ..layout, optional_by: each(2ms, 5ms) }, Map()), now = 0ms
-  while assembly.advance(now) is some(wake_at) { now = wake_at }
+  assembly = assemble_without_replies(Layout { ..layout, optional_by: each(2ms, 5ms) })
   expect explanations(assembly) == [
     "s0 rated chosen: first choice; no stars: shops/a wasn't asked for in time",
     "s1 a out_of_time: no merchant: shops/a didn't arrive in time",
@@ -123,8 +122,7 @@ test "without times, a card keeps a field that's named like one" {
 test "a retry has its own line, and doesn't hide that the first call was sent in time" {
   var layout = layout_of([[rated_card], [shop_card("a")]])
   layout.retry["shops"] = RetryPolicy { after: 345ms, max_calls: 1 }
-  var assembly = Assembly(layout, Map()), now = 0ms
-  while assembly.advance(now) is some(wake_at) { now = wake_at }
+  assembly = assemble_without_replies(layout)
   expect explanations(assembly)[0]
     == "s0 rated chosen: first choice; no stars: shops/a didn't arrive in time"
   expect closing_trace(assembly)[3..].map(line => json.encode(line)) == [

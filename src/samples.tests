@@ -1,4 +1,5 @@
 // Small layouts and answers that several modules' tests use.
+import ./assembly { Assembly }
 import ./layout { Layout }
 import ./lookups { Answer, Answers, Query }
 
@@ -35,6 +36,13 @@ pub fn layout_of(slots: List<List<Text>>, deadlines_ms: List<Int> = []) -> Layou
 
   source = "\{\"deadline_ms\": 400, \"slots\": [{members.join(", ")}]}"
   layout.read(source, Set.of(["orders", "shops", "ratings"]))
+}
+
+// The finished assembly of this layout, if no call ever gets a reply.
+pub fn assemble_without_replies(layout: Layout) -> Assembly {
+  var assembly = Assembly(layout, Map()), now = 0ms
+  while assembly.advance(now) is some(wake_at) { now = wake_at }
+  assembly
 }
 
 pub fn shop(key: Str) -> Query { Query { service: "shops", key } }
