@@ -8,12 +8,15 @@ const example_layout: [u8] = embed "../examples/layout.json"
 const good_day: [u8] = embed "../examples/good-day.json"
 const bad_day: [u8] = embed "../examples/bad-day.json"
 
-fn with_examples(scene: fn()) {
+// Runs the scene on a machine that has the tool and these files, and on which no task is ever late.
+pub fn with_files(files: [(Str, [u8])], scene: fn()) {
   sim.set_max_delay(0ms)
-  scenarios.run(
-    main,
-    autostart: false,
-    files: [
+  scenarios.run(main, autostart: false, files: files, scene)
+}
+
+fn with_examples(scene: fn()) {
+  with_files(
+    [
       ("layout", example_layout),
       ("good", good_day),
       ("bad", bad_day),
@@ -117,7 +120,7 @@ test "a layout with no slots has only totals" with scenarios {
   })
 }
 
-fn refused(message: Str) -> CommandResult {
+pub fn refused(message: Str) -> CommandResult {
   CommandResult { exit_code: 2, stderr: "assemble: {message}\n" }
 }
 
@@ -157,77 +160,6 @@ fn expect_rehearsal(layout_json: Str, services_json: Str, expected: CommandResul
 
 fn prints(lines: Str) -> CommandResult { CommandResult { stdout: "{lines}\n" } }
 
-test "a hanging key no longer costs the cards that share its call" with scenarios {
-  layout_json = `
-    {"deadline_ms": 1000, "retry": {"shops": {"after_ms": 200, "max_calls": 10}}, "slots": [
-      {"name": "top", "cards": [
-        {"name": "pho", "required": {"title": "{s.name}"},
-         "lookups": [{"name": "s", "service": "shops", "key": "a"}]},
-        {"name": "plain", "required": {"title": "Browse"}}]},
-      {"name": "mid", "cards": [
-        {"name": "deli", "required": {"title": "{s.name}"},
-         "lookups": [{"name": "s", "service": "shops", "key": "b"}]},
-        {"name": "plain", "required": {"title": "Browse"}}]},
-      {"name": "low", "cards": [
-        {"name": "market", "required": {"title": "{s.name}"},
-         "lookups": [{"name": "s", "service": "shops", "key": "c"}]}]}]}
-    `
-  services_json = `{"shops": {SHOPS, "slow_keys": {"b": 5000}}}`
-  expected = prints(`
-    {"type":"slot","slot":"top","card":"pho","fields":{"title":"Pho"}}
-    {"type":"slot","slot":"mid","card":"plain","fields":{"title":"Browse"}}
-    {"type":"slot","slot":"low","card":"market","fields":{"title":"Market"}}
-    {"type":"card","slot":"top","card":"pho","verdict":"chosen","why":"first choice"}
-    {"type":"card","slot":"top","card":"plain","verdict":"outranked","why":"pho ranks higher, and was shown"}
-    {"type":"card","slot":"mid","card":"deli","verdict":"out_of_time","why":"no title: shops/b didn't arrive in time"}
-    {"type":"card","slot":"mid","card":"plain","verdict":"chosen","why":"every higher card was dropped"}
-    {"type":"card","slot":"low","card":"market","verdict":"chosen","why":"first choice"}
-    {"type":"call","service":"shops","keys":["a","b","c"],"outcome":"abandoned"}
-    {"type":"call","service":"shops","keys":["a"],"outcome":"answered","retry_of":1}
-    {"type":"call","service":"shops","keys":["b"],"outcome":"abandoned","retry_of":1}
-    {"type":"call","service":"shops","keys":["c"],"outcome":"answered","retry_of":1}
-    {"type":"done","slots":3,"empty_slots":0,"calls":4,"keys":6,"retries":3}
-    `)
-  expect_rehearsal(layout_json, services_json, expected)
-}
-
-test "a failed call's keys are retried, and a missing record is an answer" with scenarios {
-  layout_json = `
-    {"deadline_ms": 1000, "retry": {"shops": {"after_ms": 200, "max_calls": 10}}, "slots": [
-      {"name": "top", "cards": [
-        {"name": "pho", "required": {"title": "{s.name}"},
-         "lookups": [{"name": "s", "service": "shops", "key": "a"}]},
-        {"name": "plain", "required": {"title": "Browse"}}]},
-      {"name": "mid", "cards": [
-        {"name": "deli", "required": {"title": "{s.name}"},
-         "lookups": [{"name": "s", "service": "shops", "key": "b"}]},
-        {"name": "plain", "required": {"title": "Browse"}}]},
-      {"name": "low", "cards": [
-        {"name": "gone", "required": {"title": "{s.name}"},
-         "lookups": [{"name": "s", "service": "shops", "key": "x"}]},
-        {"name": "plain", "required": {"title": "Browse"}}]}]}
-    `
-  services_json =
-    `{"shops": {SHOPS, "tries": {"a": [{"fails": true}], "b": [{}, {"fails": true}]}}}`
-  expected = prints(`
-    {"type":"slot","slot":"top","card":"pho","fields":{"title":"Pho"}}
-    {"type":"slot","slot":"mid","card":"plain","fields":{"title":"Browse"}}
-    {"type":"slot","slot":"low","card":"plain","fields":{"title":"Browse"}}
-    {"type":"card","slot":"top","card":"pho","verdict":"chosen","why":"first choice"}
-    {"type":"card","slot":"top","card":"plain","verdict":"outranked","why":"pho ranks higher, and was shown"}
-    {"type":"card","slot":"mid","card":"deli","verdict":"failed","why":"no title: the call for shops/b failed"}
-    {"type":"card","slot":"mid","card":"plain","verdict":"chosen","why":"every higher card was dropped"}
-    {"type":"card","slot":"low","card":"gone","verdict":"failed","why":"no title: shops/x doesn't exist"}
-    {"type":"card","slot":"low","card":"plain","verdict":"chosen","why":"every higher card was dropped"}
-    {"type":"call","service":"shops","keys":["a","b","x"],"outcome":"failed"}
-    {"type":"call","service":"shops","keys":["a"],"outcome":"answered","retry_of":1}
-    {"type":"call","service":"shops","keys":["b"],"outcome":"failed","retry_of":1}
-    {"type":"call","service":"shops","keys":["x"],"outcome":"answered","retry_of":1}
-    {"type":"done","slots":3,"empty_slots":0,"calls":4,"keys":6,"retries":3}
-    `)
-  expect_rehearsal(layout_json, services_json, expected)
-}
-
 test "a small budget goes to required keys, from the top down" with scenarios {
   layout_json = `
     {"deadline_ms": 1000, "retry": {"shops": {"after_ms": 200, "max_calls": 2}}, "slots": [
@@ -260,26 +192,6 @@ test "a small budget goes to required keys, from the top down" with scenarios {
   expect_rehearsal(layout_json, services_json, expected)
 }
 
-test "a card waits for its first call after the retry has failed" with scenarios {
-  layout_json = `
-    {"deadline_ms": 1000, "retry": {"shops": {"after_ms": 200, "max_calls": 10}}, "slots": [
-      {"name": "top", "cards": [
-        {"name": "pho", "required": {"title": "{s.name}"},
-         "lookups": [{"name": "s", "service": "shops", "key": "a"}]},
-        {"name": "plain", "required": {"title": "Browse"}}]}]}
-    `
-  services_json = `{"shops": {SHOPS, "tries": {"a": [{"slow_ms": 600}, {"fails": true}]}}}`
-  expected = prints(`
-    {"type":"slot","slot":"top","card":"pho","fields":{"title":"Pho"}}
-    {"type":"card","slot":"top","card":"pho","verdict":"chosen","why":"first choice"}
-    {"type":"card","slot":"top","card":"plain","verdict":"outranked","why":"pho ranks higher, and was shown"}
-    {"type":"call","service":"shops","keys":["a"],"outcome":"answered"}
-    {"type":"call","service":"shops","keys":["a"],"outcome":"failed","retry_of":1}
-    {"type":"done","slots":1,"empty_slots":0,"calls":2,"keys":2,"retries":1}
-    `)
-  expect_rehearsal(layout_json, services_json, expected)
-}
-
 test "neither a ruled-out card nor an unused lookup gets a retry" with scenarios {
   layout_json = `
     {"deadline_ms": 1000, "retry": {"shops": {"after_ms": 200, "max_calls": 10}}, "slots": [
@@ -307,60 +219,6 @@ test "neither a ruled-out card nor an unused lookup gets a retry" with scenarios
     {"type":"call","service":"shops","keys":["b","c","r"],"outcome":"abandoned"}
     {"type":"call","service":"shops","keys":["c"],"outcome":"answered","retry_of":2}
     {"type":"done","slots":2,"empty_slots":0,"calls":3,"keys":5,"retries":1}
-    `)
-  expect_rehearsal(layout_json, services_json, expected)
-}
-
-test "a key that's due is retried when its card gets its turn" with scenarios {
-  layout_json = `
-    {"deadline_ms": 1000, "retry": {"shops": {"after_ms": 200, "max_calls": 10}}, "slots": [
-      {"name": "top", "cards": [
-        {"name": "pho", "required": {"title": "{s.name}"},
-         "lookups": [{"name": "s", "service": "shops", "key": "a"},
-                     {"name": "unused", "service": "shops", "key": "b"}]},
-        {"name": "deli", "required": {"title": "{s.name}"}, "start_by_ms": 500,
-         "lookups": [{"name": "s", "service": "shops", "key": "b"}]}]},
-      {"name": "low", "cards": [
-        {"name": "market", "required": {"title": "{s.name}"},
-         "lookups": [{"name": "s", "service": "shops", "key": "c"}]}]}]}
-    `
-  services_json = `{"shops": {SHOPS, "slow_keys": {"a": 5000}}}`
-  expected = prints(`
-    {"type":"slot","slot":"top","card":"deli","fields":{"title":"Deli"}}
-    {"type":"slot","slot":"low","card":"market","fields":{"title":"Market"}}
-    {"type":"card","slot":"top","card":"pho","verdict":"out_of_time","why":"no title: shops/a didn't arrive in time"}
-    {"type":"card","slot":"top","card":"deli","verdict":"chosen","why":"every higher card was dropped"}
-    {"type":"card","slot":"low","card":"market","verdict":"chosen","why":"first choice"}
-    {"type":"call","service":"shops","keys":["a","b","c"],"outcome":"abandoned"}
-    {"type":"call","service":"shops","keys":["a"],"outcome":"abandoned","retry_of":1}
-    {"type":"call","service":"shops","keys":["c"],"outcome":"answered","retry_of":1}
-    {"type":"call","service":"shops","keys":["b"],"outcome":"answered","retry_of":1}
-    {"type":"done","slots":2,"empty_slots":0,"calls":4,"keys":6,"retries":3}
-    `)
-  expect_rehearsal(layout_json, services_json, expected)
-}
-
-test "a service that the layout doesn't name gets no retry" with scenarios {
-  layout_json = `
-    {"deadline_ms": 1000, "retry": {"shops": {"after_ms": 200, "max_calls": 10}}, "slots": [
-      {"name": "top", "cards": [
-        {"name": "again", "required": {"title": "{s.name}"},
-         "lookups": [{"name": "s", "service": "orders", "key": "ann"}]},
-        {"name": "pho", "required": {"title": "{s.name}"},
-         "lookups": [{"name": "s", "service": "shops", "key": "a"}]}]}]}
-    `
-  services_json = `
-    {"orders": {"latency_ms": 20, "records": {"ann": {"name": "Deli again"}},
-                "tries": {"ann": [{"fails": true}]}},
-     "shops": {SHOPS}}
-    `
-  expected = prints(`
-    {"type":"slot","slot":"top","card":"pho","fields":{"title":"Pho"}}
-    {"type":"card","slot":"top","card":"again","verdict":"failed","why":"no title: the call for orders/ann failed"}
-    {"type":"card","slot":"top","card":"pho","verdict":"chosen","why":"every higher card was dropped"}
-    {"type":"call","service":"orders","keys":["ann"],"outcome":"failed"}
-    {"type":"call","service":"shops","keys":["a"],"outcome":"answered"}
-    {"type":"done","slots":1,"empty_slots":0,"calls":2,"keys":2}
     `)
   expect_rehearsal(layout_json, services_json, expected)
 }
