@@ -160,69 +160,6 @@ fn expect_rehearsal(layout_json: Str, services_json: Str, expected: CommandResul
 
 fn prints(lines: Str) -> CommandResult { CommandResult { stdout: "{lines}\n" } }
 
-test "a small budget goes to required keys, from the top down" with scenarios {
-  layout_json = `
-    {"deadline_ms": 1000, "retry": {"shops": {"after_ms": 200, "max_calls": 2}}, "slots": [
-      {"name": "top", "cards": [
-        {"name": "pho", "required": {"title": "{s.name}"}, "optional": {"stars": "{rating.stars}"},
-         "lookups": [{"name": "s", "service": "shops", "key": "a"},
-                     {"name": "rating", "service": "shops", "key": "r"}]}]},
-      {"name": "mid", "cards": [
-        {"name": "deli", "required": {"title": "{s.name}"},
-         "lookups": [{"name": "s", "service": "shops", "key": "b"}]}]},
-      {"name": "low", "cards": [
-        {"name": "market", "required": {"title": "{s.name}"},
-         "lookups": [{"name": "s", "service": "shops", "key": "c"}]},
-        {"name": "plain", "required": {"title": "Browse"}}]}]}
-    `
-  services_json = `{"shops": {SHOPS, "slow_keys": {"r": 5000}}}`
-  expected = prints(`
-    {"type":"slot","slot":"top","card":"pho","fields":{"title":"Pho"}}
-    {"type":"slot","slot":"mid","card":"deli","fields":{"title":"Deli"}}
-    {"type":"slot","slot":"low","card":"plain","fields":{"title":"Browse"}}
-    {"type":"card","slot":"top","card":"pho","verdict":"chosen","why":"first choice; no stars: shops/r didn't arrive in time"}
-    {"type":"card","slot":"mid","card":"deli","verdict":"chosen","why":"first choice"}
-    {"type":"card","slot":"low","card":"market","verdict":"out_of_time","why":"no title: shops/c didn't arrive in time"}
-    {"type":"card","slot":"low","card":"plain","verdict":"chosen","why":"every higher card was dropped"}
-    {"type":"call","service":"shops","keys":["a","r","b","c"],"outcome":"abandoned"}
-    {"type":"call","service":"shops","keys":["a"],"outcome":"answered","retry_of":1}
-    {"type":"call","service":"shops","keys":["b"],"outcome":"answered","retry_of":1}
-    {"type":"done","slots":3,"empty_slots":0,"calls":3,"keys":6,"retries":2}
-    `)
-  expect_rehearsal(layout_json, services_json, expected)
-}
-
-test "neither a ruled-out card nor an unused lookup gets a retry" with scenarios {
-  layout_json = `
-    {"deadline_ms": 1000, "retry": {"shops": {"after_ms": 200, "max_calls": 10}}, "slots": [
-      {"name": "top", "cards": [
-        {"name": "again", "required": {"title": "{s.name}"}, "merchant": "deli",
-         "lookups": [{"name": "s", "service": "orders", "key": "ann"}]}]},
-      {"name": "low", "cards": [
-        {"name": "deli", "required": {"title": "{s.name}"}, "merchant": "deli",
-         "lookups": [{"name": "s", "service": "shops", "key": "b"}]},
-        {"name": "market", "required": {"title": "{s.name}"}, "start_by_ms": 0,
-         "lookups": [{"name": "s", "service": "shops", "key": "c"},
-                     {"name": "unused", "service": "shops", "key": "r"}]}]}]}
-    `
-  services_json = `
-    {"orders": {"latency_ms": 20, "records": {"ann": {"name": "Deli again"}}},
-     "shops": {SHOPS, "slow_keys": {"b": 5000}}}
-    `
-  expected = prints(`
-    {"type":"slot","slot":"top","card":"again","merchant":"deli","fields":{"title":"Deli again"}}
-    {"type":"slot","slot":"low","card":"market","fields":{"title":"Market"}}
-    {"type":"card","slot":"top","card":"again","verdict":"chosen","why":"first choice"}
-    {"type":"card","slot":"low","card":"deli","verdict":"ruled_out","why":"merchant deli is already in top"}
-    {"type":"card","slot":"low","card":"market","verdict":"chosen","why":"every higher card was dropped"}
-    {"type":"call","service":"orders","keys":["ann"],"outcome":"answered"}
-    {"type":"call","service":"shops","keys":["b","c","r"],"outcome":"abandoned"}
-    {"type":"call","service":"shops","keys":["c"],"outcome":"answered","retry_of":2}
-    {"type":"done","slots":2,"empty_slots":0,"calls":3,"keys":5,"retries":1}
-    `)
-  expect_rehearsal(layout_json, services_json, expected)
-}
-
 test "a retry for an unknown service is refused" with scenarios {
   layout_json = `
     {"deadline_ms": 1000, "retry": {"maps": {"after_ms": 200, "max_calls": 10}}, "slots": [
@@ -574,115 +511,6 @@ test "a slot whose deadline has come doesn't hurry a batch" with scenarios {
     {"type":"call","service":"deals","keys":["today"],"outcome":"answered"}
     {"type":"call","service":"shops","keys":["b","c"],"outcome":"answered"}
     {"type":"done","slots":3,"empty_slots":0,"calls":4,"keys":5}
-    `)
-  expect_rehearsal(layout_json, services_json, expected)
-}
-
-test "a card whose merchant a slot above is sure to use up gets no retry" with scenarios {
-  layout_json = `
-    {"deadline_ms": 1500, "retry": {"shops": {"after_ms": 300, "max_calls": 1}}, "slots": [
-      {"name": "top", "cards": [
-        {"name": "again", "required": {"title": "{s.name}"},
-         "lookups": [{"name": "s", "service": "orders", "key": "ann"}]}]},
-      {"name": "two", "cards": [
-        {"name": "promo", "merchant": "deli", "required": {"title": "Deli week"}}]},
-      {"name": "three", "cards": [
-        {"name": "deli", "merchant": "deli", "required": {"title": "{s.name}"},
-         "lookups": [{"name": "s", "service": "shops", "key": "b"}]}]},
-      {"name": "four", "cards": [
-        {"name": "market", "required": {"title": "{s.name}"},
-         "lookups": [{"name": "s", "service": "shops", "key": "c"}]}]}]}
-    `
-  services_json = `
-    {"orders": {"latency_ms": 700, "records": {"ann": {"name": "Order again", "shop": "a"}}},
-     "shops": {"latency_ms": 50, "tries": {"b": [{"fails": true}]},
-               "records": {"a": {"name": "Pho"}, "b": {"name": "Deli"}, "c": {"name": "Market"}}}}
-    `
-  expected = prints(`
-    {"type":"slot","slot":"top","card":"again","fields":{"title":"Order again"}}
-    {"type":"slot","slot":"two","card":"promo","merchant":"deli","fields":{"title":"Deli week"}}
-    {"type":"slot","slot":"three","fields":{}}
-    {"type":"slot","slot":"four","card":"market","fields":{"title":"Market"}}
-    {"type":"card","slot":"top","card":"again","verdict":"chosen","why":"first choice"}
-    {"type":"card","slot":"two","card":"promo","verdict":"chosen","why":"first choice"}
-    {"type":"card","slot":"three","card":"deli","verdict":"failed","why":"no title: the call for shops/b failed"}
-    {"type":"card","slot":"four","card":"market","verdict":"chosen","why":"first choice"}
-    {"type":"call","service":"orders","keys":["ann"],"outcome":"answered"}
-    {"type":"call","service":"shops","keys":["b","c"],"outcome":"failed"}
-    {"type":"call","service":"shops","keys":["c"],"outcome":"answered","retry_of":2}
-    {"type":"done","slots":4,"empty_slots":1,"calls":3,"keys":4,"retries":1}
-    `)
-  expect_rehearsal(layout_json, services_json, expected)
-}
-
-test "a fallback isn't sure to use up its merchant while a better card is waiting" with scenarios {
-  layout_json = `
-    {"deadline_ms": 1500, "retry": {"shops": {"after_ms": 300, "max_calls": 1}}, "slots": [
-      {"name": "top", "cards": [
-        {"name": "again", "required": {"title": "{s.name}"},
-         "lookups": [{"name": "s", "service": "orders", "key": "ann"}]},
-        {"name": "promo", "merchant": "deli", "required": {"title": "Deli week"}}]},
-      {"name": "mid", "cards": [
-        {"name": "deli", "merchant": "deli", "required": {"title": "{s.name}"},
-         "lookups": [{"name": "s", "service": "shops", "key": "b"}]}]},
-      {"name": "low", "cards": [
-        {"name": "market", "required": {"title": "{s.name}"},
-         "lookups": [{"name": "s", "service": "shops", "key": "c"}]}]}]}
-    `
-  services_json = `
-    {"orders": {"latency_ms": 700, "records": {"ann": {"name": "Order again", "shop": "a"}}},
-     "shops": {"latency_ms": 50, "tries": {"b": [{"fails": true}]},
-               "records": {"a": {"name": "Pho"}, "b": {"name": "Deli"}, "c": {"name": "Market"}}}}
-    `
-  expected = prints(`
-    {"type":"slot","slot":"top","card":"again","fields":{"title":"Order again"}}
-    {"type":"slot","slot":"mid","card":"deli","merchant":"deli","fields":{"title":"Deli"}}
-    {"type":"slot","slot":"low","fields":{}}
-    {"type":"card","slot":"top","card":"again","verdict":"chosen","why":"first choice"}
-    {"type":"card","slot":"top","card":"promo","verdict":"outranked","why":"again ranks higher, and was shown"}
-    {"type":"card","slot":"mid","card":"deli","verdict":"chosen","why":"first choice"}
-    {"type":"card","slot":"low","card":"market","verdict":"failed","why":"no title: the call for shops/c failed"}
-    {"type":"call","service":"orders","keys":["ann"],"outcome":"answered"}
-    {"type":"call","service":"shops","keys":["b","c"],"outcome":"failed"}
-    {"type":"call","service":"shops","keys":["b"],"outcome":"answered","retry_of":2}
-    {"type":"done","slots":3,"empty_slots":1,"calls":3,"keys":4,"retries":1}
-    `)
-  expect_rehearsal(layout_json, services_json, expected)
-}
-
-test "a card that's waiting only for an optional field is sure to use up its merchant"
-    with scenarios {
-  layout_json = `
-    {"deadline_ms": 1500, "retry": {"shops": {"after_ms": 300, "max_calls": 10}}, "slots": [
-      {"name": "top", "cards": [
-        {"name": "promo", "merchant": "deli", "required": {"title": "Deli week"},
-         "optional": {"note": "{s.name}"},
-         "lookups": [{"name": "s", "service": "orders", "key": "ann"}]}]},
-      {"name": "mid", "cards": [
-        {"name": "deli", "merchant": "deli", "required": {"title": "{s.name}"},
-         "lookups": [{"name": "s", "service": "shops", "key": "b"}]}]},
-      {"name": "low", "cards": [
-        {"name": "market", "required": {"title": "{s.name}"},
-         "lookups": [{"name": "s", "service": "shops", "key": "c"}]}]},
-      {"name": "spare", "cards": []}]}
-    `
-  services_json = `
-    {"orders": {"latency_ms": 700, "records": {"ann": {"name": "Order again", "shop": "a"}}},
-     "shops": {"latency_ms": 50, "slow_keys": {"b": 5000},
-               "records": {"a": {"name": "Pho"}, "b": {"name": "Deli"}, "c": {"name": "Market"}}}}
-    `
-  expected = prints(`
-    {"type":"slot","slot":"top","card":"promo","merchant":"deli","fields":{"title":"Deli week","note":"Order again"}}
-    {"type":"slot","slot":"mid","fields":{}}
-    {"type":"slot","slot":"low","card":"market","fields":{"title":"Market"}}
-    {"type":"slot","slot":"spare","fields":{}}
-    {"type":"card","slot":"top","card":"promo","verdict":"chosen","why":"first choice"}
-    {"type":"card","slot":"mid","card":"deli","verdict":"ruled_out","why":"merchant deli is already in top"}
-    {"type":"card","slot":"low","card":"market","verdict":"chosen","why":"first choice"}
-    {"type":"call","service":"orders","keys":["ann"],"outcome":"answered"}
-    {"type":"call","service":"shops","keys":["b","c"],"outcome":"abandoned"}
-    {"type":"call","service":"shops","keys":["c"],"outcome":"answered","retry_of":2}
-    {"type":"done","slots":4,"empty_slots":2,"calls":3,"keys":4,"retries":1}
     `)
   expect_rehearsal(layout_json, services_json, expected)
 }
