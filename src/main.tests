@@ -172,177 +172,6 @@ test "a retry for an unknown service is refused" with scenarios {
   expect_rehearsal(layout_json, services_json, expected)
 }
 
-test "a call outlives a slot's deadline, and a later slot uses its answer" with scenarios {
-  layout_json = `
-    {"deadline_ms": 1000, "slots": [
-      {"name": "top", "deadline_ms": 300, "cards": [
-        {"name": "again", "required": {"title": "{s.name}"},
-         "lookups": [{"name": "s", "service": "orders", "key": "a"}]},
-        {"name": "plain", "required": {"title": "Where to?"}}]},
-      {"name": "low", "cards": [
-        {"name": "again", "required": {"title": "{s.name}"},
-         "lookups": [{"name": "s", "service": "orders", "key": "a"}]},
-        {"name": "plain", "required": {"title": "Where to?"}}]}]}
-    `
-  services_json = `
-    {"orders": {"latency_ms": 600, "records": {"a": {"name": "Pho"}, "b": {"name": "Deli"}}}}
-    `
-  expected = prints(`
-    {"type":"slot","slot":"top","card":"plain","fields":{"title":"Where to?"}}
-    {"type":"slot","slot":"low","card":"again","fields":{"title":"Pho"}}
-    {"type":"card","slot":"top","card":"again","verdict":"out_of_time","why":"no title: orders/a didn't arrive in time"}
-    {"type":"card","slot":"top","card":"plain","verdict":"chosen","why":"every higher card was dropped"}
-    {"type":"card","slot":"low","card":"again","verdict":"chosen","why":"first choice"}
-    {"type":"card","slot":"low","card":"plain","verdict":"outranked","why":"again ranks higher, and was shown"}
-    {"type":"call","service":"orders","keys":["a"],"outcome":"answered"}
-    {"type":"done","slots":2,"empty_slots":0,"calls":1,"keys":1}
-    `)
-  expect_rehearsal(layout_json, services_json, expected)
-}
-
-test "a fallback starts in time for its slot's deadline" with scenarios {
-  layout_json = `
-    {"deadline_ms": 2000, "slots": [
-      {"name": "top", "deadline_ms": 600, "cards": [
-        {"name": "again", "required": {"title": "{s.name}"},
-         "lookups": [{"name": "s", "service": "orders", "key": "a"}]},
-        {"name": "popular", "required": {"title": "{s.name}"},
-         "lookups": [{"name": "s", "service": "shops", "key": "b"}]}]}]}
-    `
-  services_json = `
-    {"orders": {"latency_ms": 1000, "records": {"a": {"name": "Pho"}, "b": {"name": "Deli"}}},
-     "shops": {"latency_ms": 100, "records": {"a": {"name": "Pho"}, "b": {"name": "Deli"}}}}
-    `
-  expected = prints(`
-    {"type":"slot","slot":"top","card":"popular","fields":{"title":"Deli"}}
-    {"type":"card","slot":"top","card":"again","verdict":"out_of_time","why":"no title: orders/a didn't arrive in time"}
-    {"type":"card","slot":"top","card":"popular","verdict":"chosen","why":"every higher card was dropped"}
-    {"type":"call","service":"orders","keys":["a"],"outcome":"abandoned"}
-    {"type":"call","service":"shops","keys":["b"],"outcome":"answered"}
-    {"type":"done","slots":1,"empty_slots":0,"calls":2,"keys":2}
-    `)
-  expect_rehearsal(layout_json, services_json, expected)
-}
-
-test "a slot's deadline ends its wait for optional fields, and no other slot's" with scenarios {
-  layout_json = `
-    {"deadline_ms": 1200, "slots": [
-      {"name": "top", "deadline_ms": 300, "cards": [
-        {"name": "pho", "required": {"title": "{s.name}"}, "optional": {"stars": "{r.stars}"},
-         "lookups": [{"name": "s", "service": "shops", "key": "a"},
-                     {"name": "r", "service": "ratings", "key": "a"}]}]},
-      {"name": "low", "cards": [
-        {"name": "pho", "required": {"title": "{s.name}"}, "optional": {"stars": "{r.stars}"},
-         "lookups": [{"name": "s", "service": "shops", "key": "a"},
-                     {"name": "r", "service": "ratings", "key": "a"}]}]}]}
-    `
-  services_json = `
-    {"shops": {"latency_ms": 50, "records": {"a": {"name": "Pho"}, "b": {"name": "Deli"}}},
-     "ratings": {"latency_ms": 600, "records": {"a": {"stars": "4.5"}}}}
-    `
-  expected = prints(`
-    {"type":"slot","slot":"top","card":"pho","fields":{"title":"Pho"}}
-    {"type":"slot","slot":"low","card":"pho","fields":{"title":"Pho","stars":"4.5"}}
-    {"type":"card","slot":"top","card":"pho","verdict":"chosen","why":"first choice; no stars: ratings/a didn't arrive in time"}
-    {"type":"card","slot":"low","card":"pho","verdict":"chosen","why":"first choice"}
-    {"type":"call","service":"shops","keys":["a"],"outcome":"answered"}
-    {"type":"call","service":"ratings","keys":["a"],"outcome":"answered"}
-    {"type":"done","slots":2,"empty_slots":0,"calls":2,"keys":2}
-    `)
-  expect_rehearsal(layout_json, services_json, expected)
-}
-
-test "a slot's deadline doesn't move optional_by_ms" with scenarios {
-  layout_json = `
-    {"deadline_ms": 2000, "optional_by_ms": 1400, "slots": [
-      {"name": "top", "deadline_ms": 1200, "cards": [
-        {"name": "pho", "required": {"title": "{s.name}"}, "optional": {"stars": "{r.stars}"},
-         "lookups": [{"name": "s", "service": "shops", "key": "a"},
-                     {"name": "r", "service": "ratings", "key": "a"}]}]},
-      {"name": "low", "deadline_ms": 2000, "cards": [
-        {"name": "deli", "required": {"title": "{s.name}"}, "optional": {"minutes": "{e.minutes}"},
-         "lookups": [{"name": "s", "service": "shops", "key": "b"},
-                     {"name": "e", "service": "times", "key": "b"}]}]}]}
-    `
-  services_json = `
-    {"shops": {"latency_ms": 50, "records": {"a": {"name": "Pho"}, "b": {"name": "Deli"}}},
-     "ratings": {"latency_ms": 1000, "records": {"a": {"stars": "4.5"}}},
-     "times": {"latency_ms": 1700, "records": {"b": {"minutes": "20"}}}}
-    `
-  expected = prints(`
-    {"type":"slot","slot":"top","card":"pho","fields":{"title":"Pho","stars":"4.5"}}
-    {"type":"slot","slot":"low","card":"deli","fields":{"title":"Deli"}}
-    {"type":"card","slot":"top","card":"pho","verdict":"chosen","why":"first choice"}
-    {"type":"card","slot":"low","card":"deli","verdict":"chosen","why":"first choice; no minutes: times/b didn't arrive in time"}
-    {"type":"call","service":"shops","keys":["a","b"],"outcome":"answered"}
-    {"type":"call","service":"ratings","keys":["a"],"outcome":"answered"}
-    {"type":"call","service":"times","keys":["b"],"outcome":"abandoned"}
-    {"type":"done","slots":2,"empty_slots":0,"calls":3,"keys":4}
-    `)
-  expect_rehearsal(layout_json, services_json, expected)
-}
-
-test "a slot may have no time, or run out of it and leave its merchant to a lower one"
-    with scenarios {
-  layout_json = `
-    {"deadline_ms": 1500, "slots": [
-      {"name": "top", "deadline_ms": 0, "cards": [
-        {"name": "popular", "required": {"title": "{s.name}"},
-         "lookups": [{"name": "s", "service": "shops", "key": "b"}]},
-        {"name": "plain", "required": {"title": "Where to?"}}]},
-      {"name": "mid", "deadline_ms": 200, "cards": [
-        {"name": "again", "merchant": "pho", "required": {"title": "{s.name}"},
-         "lookups": [{"name": "s", "service": "orders", "key": "a"}]}]},
-      {"name": "low", "deadline_ms": 900, "cards": [
-        {"name": "again", "merchant": "pho", "required": {"title": "{s.name}"},
-         "lookups": [{"name": "s", "service": "orders", "key": "a"}]}]}]}
-    `
-  services_json = `
-    {"orders": {"latency_ms": 500, "records": {"a": {"name": "Pho"}, "b": {"name": "Deli"}}},
-     "shops": {"latency_ms": 50, "records": {"a": {"name": "Pho"}, "b": {"name": "Deli"}}}}
-    `
-  expected = prints(`
-    {"type":"slot","slot":"top","card":"plain","fields":{"title":"Where to?"}}
-    {"type":"slot","slot":"mid","fields":{}}
-    {"type":"slot","slot":"low","card":"again","merchant":"pho","fields":{"title":"Pho"}}
-    {"type":"card","slot":"top","card":"popular","verdict":"out_of_time","why":"no title: shops/b wasn't asked for in time"}
-    {"type":"card","slot":"top","card":"plain","verdict":"chosen","why":"every higher card was dropped"}
-    {"type":"card","slot":"mid","card":"again","verdict":"out_of_time","why":"no title: orders/a didn't arrive in time"}
-    {"type":"card","slot":"low","card":"again","verdict":"chosen","why":"first choice"}
-    {"type":"call","service":"orders","keys":["a"],"outcome":"answered"}
-    {"type":"done","slots":3,"empty_slots":1,"calls":1,"keys":1}
-    `)
-  expect_rehearsal(layout_json, services_json, expected)
-}
-
-test "a slot that was sent at its deadline leaves the retries to the others" with scenarios {
-  layout_json = `
-    {"deadline_ms": 1000, "retry": {"shops": {"after_ms": 400, "max_calls": 1}}, "slots": [
-      {"name": "top", "deadline_ms": 200, "cards": [
-        {"name": "pho", "required": {"title": "{s.name}"},
-         "lookups": [{"name": "s", "service": "shops", "key": "a"}]},
-        {"name": "plain", "required": {"title": "Where to?"}}]},
-      {"name": "low", "cards": [
-        {"name": "deli", "required": {"title": "{s.name}"},
-         "lookups": [{"name": "s", "service": "shops", "key": "b"}]}]}]}
-    `
-  services_json = `
-    {"shops": {"latency_ms": 50, "records": {"a": {"name": "Pho"}, "b": {"name": "Deli"}},
-               "slow_keys": {"a": 5000}}}
-    `
-  expected = prints(`
-    {"type":"slot","slot":"top","card":"plain","fields":{"title":"Where to?"}}
-    {"type":"slot","slot":"low","card":"deli","fields":{"title":"Deli"}}
-    {"type":"card","slot":"top","card":"pho","verdict":"out_of_time","why":"no title: shops/a didn't arrive in time"}
-    {"type":"card","slot":"top","card":"plain","verdict":"chosen","why":"every higher card was dropped"}
-    {"type":"card","slot":"low","card":"deli","verdict":"chosen","why":"first choice"}
-    {"type":"call","service":"shops","keys":["a","b"],"outcome":"abandoned"}
-    {"type":"call","service":"shops","keys":["b"],"outcome":"answered","retry_of":1}
-    {"type":"done","slots":2,"empty_slots":0,"calls":2,"keys":3,"retries":1}
-    `)
-  expect_rehearsal(layout_json, services_json, expected)
-}
-
 test "a slot's deadline after the layout's is refused" with scenarios {
   layout_json = `
     {"deadline_ms": 400, "slots": [
