@@ -1,7 +1,8 @@
-// These tests run the real main on a simulated machine.
+// These tests run the real main on a simulated machine, to try the examples and the command line.
+// The tests in cases/ try the rules in the same way, with a file for each topic.
 import json
 import sim
-import server/scenarios { CommandResult, run_command, start_command, wait, write_file }
+import server/scenarios { CommandResult, run_command, start_command, wait }
 import ./report { Line }
 
 const example_layout: [u8] = embed "../examples/layout.json"
@@ -142,204 +143,4 @@ test "a reader that goes away ends the tool with 3" with scenarios {
     process.close_output()
     expect process.wait_for_exit(100ms) == 3
   })
-}
-
-// Runs a layout without times, and expects this result. SHOPS stands for a usual service's members.
-fn expect_rehearsal(layout_json: Str, services_json: Str, expected: CommandResult) {
-  shops = `
-    "latency_ms": 50,
-    "records": {"a": {"name": "Pho"}, "b": {"name": "Deli"}, "c": {"name": "Market"},
-                "r": {"stars": "4.5"}}
-    `
-  with_examples(() => {
-    write_file("retrying", layout_json)
-    write_file("troubled", services_json.replace("SHOPS", shops))
-    expect run_command("--no-times retrying troubled") == expected
-  })
-}
-
-fn prints(lines: Str) -> CommandResult { CommandResult { stdout: "{lines}\n" } }
-
-test "a retry for an unknown service is refused" with scenarios {
-  layout_json = `
-    {"deadline_ms": 1000, "retry": {"maps": {"after_ms": 200, "max_calls": 10}}, "slots": [
-      {"name": "top", "cards": [
-        {"name": "pho", "required": {"title": "{s.name}"},
-         "lookups": [{"name": "s", "service": "shops", "key": "a"}]}]}]}
-    `
-  services_json = `{"shops": {SHOPS}}`
-  expected = refused(`can't use the layout: retry "maps": there's no service named "maps"`)
-  expect_rehearsal(layout_json, services_json, expected)
-}
-
-test "a slot's deadline after the layout's is refused" with scenarios {
-  layout_json = `
-    {"deadline_ms": 400, "slots": [
-      {"name": "errand", "deadline_ms": 401, "cards": [
-        {"name": "plain", "required": {"title": "Where to?"}}]}]}
-    `
-  services_json = `
-    {"shops": {"latency_ms": 50, "records": {"a": {"name": "Pho"}, "b": {"name": "Deli"}}}}
-    `
-  expected = refused(
-    `can't use the layout: slot "errand": deadline_ms must be from 0 to the layout's deadline`
-  )
-  expect_rehearsal(layout_json, services_json, expected)
-}
-
-test "a start after its slot's deadline is refused" with scenarios {
-  layout_json = `
-    {"deadline_ms": 400, "slots": [
-      {"name": "errand", "deadline_ms": 200, "cards": [
-        {"name": "pho", "required": {"title": "{s.name}"},
-         "lookups": [{"name": "s", "service": "shops", "key": "a"}]},
-        {"name": "deli", "start_by_ms": 201, "required": {"title": "{s.name}"},
-         "lookups": [{"name": "s", "service": "shops", "key": "b"}]}]}]}
-    `
-  services_json = `
-    {"shops": {"latency_ms": 50, "records": {"a": {"name": "Pho"}, "b": {"name": "Deli"}}}}
-    `
-  expected = refused(
-    `can't use the layout: slot "errand": card "deli": start_by_ms is after its slot's deadline`
-  )
-  expect_rehearsal(layout_json, services_json, expected)
-}
-
-test "a key that's known late leaves its batch in time for its slot" with scenarios {
-  layout_json = `
-    {"deadline_ms": 3000, "batch_window_ms": 600, "slots": [
-      {"name": "top", "deadline_ms": 1600, "cards": [
-        {"name": "again", "required": {"title": "{s.name}"},
-         "lookups": [{"name": "o", "service": "orders", "key": "ann"},
-                     {"name": "s", "service": "shops", "key": "{o.shop}"}]},
-        {"name": "plain", "required": {"title": "Browse"}}]}]}
-    `
-  services_json = `
-    {"orders": {"latency_ms": 500, "records": {"ann": {"name": "Order again", "shop": "a"}}},
-     "shops": {"latency_ms": 20,
-               "records": {"a": {"name": "Pho"}, "b": {"name": "Deli"}, "c": {"name": "Market"}}}}
-    `
-  expected = prints(`
-    {"type":"slot","slot":"top","card":"again","fields":{"title":"Pho"}}
-    {"type":"card","slot":"top","card":"again","verdict":"chosen","why":"first choice"}
-    {"type":"card","slot":"top","card":"plain","verdict":"outranked","why":"again ranks higher, and was shown"}
-    {"type":"call","service":"orders","keys":["ann"],"outcome":"answered"}
-    {"type":"call","service":"shops","keys":["a"],"outcome":"answered"}
-    {"type":"done","slots":1,"empty_slots":0,"calls":2,"keys":2}
-    `)
-  expect_rehearsal(layout_json, services_json, expected)
-}
-
-test "a fallback hurries a batch that already has its key" with scenarios {
-  layout_json = `
-    {"deadline_ms": 3000, "batch_window_ms": 1400, "slots": [
-      {"name": "top", "deadline_ms": 1200, "cards": [
-        {"name": "again", "required": {"title": "{s.name}"},
-         "lookups": [{"name": "s", "service": "orders", "key": "bob"}]},
-        {"name": "deli", "required": {"title": "{s.name}"},
-         "lookups": [{"name": "s", "service": "shops", "key": "b"}]}]},
-      {"name": "low", "cards": [
-        {"name": "deli", "required": {"title": "{s.name}"},
-         "lookups": [{"name": "s", "service": "shops", "key": "b"}]}]},
-      {"name": "last", "cards": [
-        {"name": "market", "required": {"title": "{s.name}"},
-         "lookups": [{"name": "s", "service": "shops", "key": "c"}]}]}]}
-    `
-  services_json = `
-    {"orders": {"latency_ms": 200, "max_batch": 1,
-                "records": {"ann": {"name": "Order again", "shop": "a"}}},
-     "shops": {"latency_ms": 50,
-               "records": {"a": {"name": "Pho"}, "b": {"name": "Deli"}, "c": {"name": "Market"}}}}
-    `
-  expected = prints(`
-    {"type":"slot","slot":"top","card":"deli","fields":{"title":"Deli"}}
-    {"type":"slot","slot":"low","card":"deli","fields":{"title":"Deli"}}
-    {"type":"slot","slot":"last","card":"market","fields":{"title":"Market"}}
-    {"type":"card","slot":"top","card":"again","verdict":"failed","why":"no title: orders/bob doesn't exist"}
-    {"type":"card","slot":"top","card":"deli","verdict":"chosen","why":"every higher card was dropped"}
-    {"type":"card","slot":"low","card":"deli","verdict":"chosen","why":"first choice"}
-    {"type":"card","slot":"last","card":"market","verdict":"chosen","why":"first choice"}
-    {"type":"call","service":"orders","keys":["bob"],"outcome":"answered"}
-    {"type":"call","service":"shops","keys":["b","c"],"outcome":"answered"}
-    {"type":"done","slots":3,"empty_slots":0,"calls":2,"keys":3}
-    `)
-  expect_rehearsal(layout_json, services_json, expected)
-}
-
-test "a hurried batch takes the keys that join it until it goes, and no later ones" with scenarios {
-  layout_json = `
-    {"deadline_ms": 3000, "batch_window_ms": 900, "slots": [
-      {"name": "top", "deadline_ms": 1000, "cards": [
-        {"name": "pho", "required": {"title": "{s.name}"},
-         "lookups": [{"name": "s", "service": "shops", "key": "a"}]}]},
-      {"name": "mid", "cards": [
-        {"name": "near", "required": {"title": "{s.name}"},
-         "lookups": [{"name": "o", "service": "maps", "key": "home"},
-                     {"name": "s", "service": "shops", "key": "{o.shop}"}]}]},
-      {"name": "low", "cards": [
-        {"name": "deal", "required": {"title": "{s.name}"},
-         "lookups": [{"name": "o", "service": "deals", "key": "today"},
-                     {"name": "s", "service": "shops", "key": "{o.shop}"}]}]}]}
-    `
-  services_json = `
-    {"shops": {"latency_ms": 50,
-               "records": {"a": {"name": "Pho"}, "b": {"name": "Deli"}, "c": {"name": "Market"}}},
-     "maps": {"latency_ms": 300, "max_batch": 1, "records": {"home": {"shop": "b"}}},
-     "deals": {"latency_ms": 700, "max_batch": 1, "records": {"today": {"shop": "c"}}}}
-    `
-  expected = prints(`
-    {"type":"slot","slot":"top","card":"pho","fields":{"title":"Pho"}}
-    {"type":"slot","slot":"mid","card":"near","fields":{"title":"Deli"}}
-    {"type":"slot","slot":"low","card":"deal","fields":{"title":"Market"}}
-    {"type":"card","slot":"top","card":"pho","verdict":"chosen","why":"first choice"}
-    {"type":"card","slot":"mid","card":"near","verdict":"chosen","why":"first choice"}
-    {"type":"card","slot":"low","card":"deal","verdict":"chosen","why":"first choice"}
-    {"type":"call","service":"maps","keys":["home"],"outcome":"answered"}
-    {"type":"call","service":"deals","keys":["today"],"outcome":"answered"}
-    {"type":"call","service":"shops","keys":["a","b"],"outcome":"answered"}
-    {"type":"call","service":"shops","keys":["c"],"outcome":"answered"}
-    {"type":"done","slots":3,"empty_slots":0,"calls":4,"keys":5}
-    `)
-  expect_rehearsal(layout_json, services_json, expected)
-}
-
-test "a slot whose deadline has come doesn't hurry a batch" with scenarios {
-  layout_json = `
-    {"deadline_ms": 3000, "batch_window_ms": 400, "slots": [
-      {"name": "top", "cards": [
-        {"name": "again", "required": {"title": "{s.name}"},
-         "lookups": [{"name": "s", "service": "orders", "key": "ann"}]}]},
-      {"name": "mid", "deadline_ms": 100, "cards": [
-        {"name": "near", "required": {"title": "{s.name}"},
-         "lookups": [{"name": "o", "service": "maps", "key": "home"},
-                     {"name": "s", "service": "shops", "key": "{o.shop}"}]},
-        {"name": "plain", "required": {"title": "Browse"}}]},
-      {"name": "low", "cards": [
-        {"name": "deal", "required": {"title": "{s.name}"},
-         "lookups": [{"name": "o", "service": "deals", "key": "today"},
-                     {"name": "s", "service": "shops", "key": "{o.shop}"}]}]}]}
-    `
-  services_json = `
-    {"orders": {"latency_ms": 1200, "max_batch": 1,
-                "records": {"ann": {"name": "Order again", "shop": "a"}}},
-     "shops": {"latency_ms": 50,
-               "records": {"a": {"name": "Pho"}, "b": {"name": "Deli"}, "c": {"name": "Market"}}},
-     "maps": {"latency_ms": 300, "max_batch": 1, "records": {"home": {"shop": "b"}}},
-     "deals": {"latency_ms": 500, "max_batch": 1, "records": {"today": {"shop": "c"}}}}
-    `
-  expected = prints(`
-    {"type":"slot","slot":"top","card":"again","fields":{"title":"Order again"}}
-    {"type":"slot","slot":"mid","card":"near","fields":{"title":"Deli"}}
-    {"type":"slot","slot":"low","card":"deal","fields":{"title":"Market"}}
-    {"type":"card","slot":"top","card":"again","verdict":"chosen","why":"first choice"}
-    {"type":"card","slot":"mid","card":"near","verdict":"chosen","why":"first choice"}
-    {"type":"card","slot":"mid","card":"plain","verdict":"outranked","why":"near ranks higher, and was shown"}
-    {"type":"card","slot":"low","card":"deal","verdict":"chosen","why":"first choice"}
-    {"type":"call","service":"orders","keys":["ann"],"outcome":"answered"}
-    {"type":"call","service":"maps","keys":["home"],"outcome":"answered"}
-    {"type":"call","service":"deals","keys":["today"],"outcome":"answered"}
-    {"type":"call","service":"shops","keys":["b","c"],"outcome":"answered"}
-    {"type":"done","slots":3,"empty_slots":0,"calls":4,"keys":5}
-    `)
-  expect_rehearsal(layout_json, services_json, expected)
 }
