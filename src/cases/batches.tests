@@ -95,3 +95,50 @@ test "a slot whose deadline has come doesn't hurry a batch" with scenarios {
     {"type":"done","slots":3,"empty_slots":0,"calls":4,"keys":5}
     `))
 }
+
+test "a full batch leaves at once, and a key that two slots want takes one place" with scenarios {
+  layout = layout_with(`"deadline_ms": 3000, "batch_window_ms": 800`, [
+    slot("one", [card("pho", "s=shops/a")]),
+    slot("two", [card("pho", "s=shops/a")]),
+    slot("three", [card("deli", "s=shops/b")]),
+    slot("four", [card("market", "s=shops/c")]),
+  ])
+  services = [service("shops", 50, `"max_batch": 2`)]
+  expect_rehearsal(layout, services, prints(`
+    {"type":"slot","slot":"one","card":"pho","fields":{"title":"Pho"}}
+    {"type":"slot","slot":"two","card":"pho","fields":{"title":"Pho"}}
+    {"type":"slot","slot":"three","card":"deli","fields":{"title":"Deli"}}
+    {"type":"slot","slot":"four","card":"market","fields":{"title":"Market"}}
+    {"type":"card","slot":"one","card":"pho","verdict":"chosen","why":"first choice"}
+    {"type":"card","slot":"two","card":"pho","verdict":"chosen","why":"first choice"}
+    {"type":"card","slot":"three","card":"deli","verdict":"chosen","why":"first choice"}
+    {"type":"card","slot":"four","card":"market","verdict":"chosen","why":"first choice"}
+    {"type":"call","service":"shops","keys":["a","b"],"outcome":"answered"}
+    {"type":"call","service":"shops","keys":["c"],"outcome":"answered"}
+    {"type":"done","slots":4,"empty_slots":0,"calls":2,"keys":3}
+    `))
+}
+
+test "an optional key that's still in its batch at optional_by_ms wasn't asked for in time"
+    with scenarios {
+  layout = layout_with(`"deadline_ms": 3000, "optional_by_ms": 200, "batch_window_ms": 800`, [
+    slot("top", [
+      card(
+        "rated",
+        "r=shops/r",
+        required: `{"title": "Top rated"}`,
+        optional: `{"stars": "{r.stars}"}`,
+      ),
+    ]),
+    slot("low", [card("deli", "s=shops/b")]),
+  ])
+  services = [service("shops", 50)]
+  expect_rehearsal(layout, services, prints(`
+    {"type":"slot","slot":"top","card":"rated","fields":{"title":"Top rated"}}
+    {"type":"slot","slot":"low","card":"deli","fields":{"title":"Deli"}}
+    {"type":"card","slot":"top","card":"rated","verdict":"chosen","why":"first choice; no stars: shops/r wasn't asked for in time"}
+    {"type":"card","slot":"low","card":"deli","verdict":"chosen","why":"first choice"}
+    {"type":"call","service":"shops","keys":["r","b"],"outcome":"answered"}
+    {"type":"done","slots":2,"empty_slots":0,"calls":1,"keys":2}
+    `))
+}

@@ -46,3 +46,16 @@ test "a start after its slot's deadline is refused" with scenarios {
     ),
   )
 }
+
+test "a retry after the deadline is refused" with scenarios {
+  layout = layout_with(
+    `"deadline_ms": 400, "retry": {"shops": {"after_ms": 401, "max_calls": 1}}`,
+    [slot("top", [plain("Browse")])],
+  )
+  services = [service("shops", 50)]
+  expect_rehearsal(
+    layout,
+    services,
+    refused(`can't use the layout: retry "shops": after_ms must be from 1 to the deadline`),
+  )
+}

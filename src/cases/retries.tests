@@ -122,3 +122,33 @@ test "a service that the layout doesn't name gets no retry" with scenarios {
     {"type":"done","slots":1,"empty_slots":0,"calls":2,"keys":2}
     `))
 }
+
+test "a failed key that no card needs isn't retried, and stays waiting" with scenarios {
+  layout = layout_with(
+    `"deadline_ms": 2000, "optional_by_ms": 200, "retry": {"shops": {"after_ms": 1500, "max_calls": 5}}`,
+    [
+      slot("top", [card("again", "s=orders/ann")]),
+      slot("low", [
+        card(
+          "rated",
+          "r=shops/r",
+          required: `{"title": "Top rated"}`,
+          optional: `{"stars": "{r.stars}"}`,
+        ),
+      ]),
+    ],
+  )
+  services = [
+    service("orders", 1000, records: `{"ann": {"name": "Order again", "shop": "pho"}}`),
+    service("shops", 600, `"tries": {"r": [{"fails": true}]}`),
+  ]
+  expect_rehearsal(layout, services, prints(`
+    {"type":"slot","slot":"top","card":"again","fields":{"title":"Order again"}}
+    {"type":"slot","slot":"low","card":"rated","fields":{"title":"Top rated"}}
+    {"type":"card","slot":"top","card":"again","verdict":"chosen","why":"first choice"}
+    {"type":"card","slot":"low","card":"rated","verdict":"chosen","why":"first choice; no stars: shops/r didn't arrive in time"}
+    {"type":"call","service":"orders","keys":["ann"],"outcome":"answered"}
+    {"type":"call","service":"shops","keys":["r"],"outcome":"failed"}
+    {"type":"done","slots":2,"empty_slots":0,"calls":2,"keys":2}
+    `))
+}

@@ -146,3 +146,56 @@ test "a card that's waiting only for an optional field is sure to use up its mer
     {"type":"done","slots":4,"empty_slots":2,"calls":3,"keys":4,"retries":1}
     `))
 }
+
+test "a required key is retried before a higher slot's optional one" with scenarios {
+  layout = layout_with(
+    `"deadline_ms": 2000, "retry": {"shops": {"after_ms": 600, "max_calls": 5}}`,
+    [
+      slot("top", [
+        card(
+          "rated",
+          "r=shops/r",
+          required: `{"title": "Top rated"}`,
+          optional: `{"stars": "{r.stars}"}`,
+        ),
+      ]),
+      slot("low", [card("pho", "s=shops/a"), plain("Browse")]),
+    ],
+  )
+  services = [service("shops", 50, `"down": true`)]
+  expect_rehearsal(layout, services, prints(`
+    {"type":"slot","slot":"top","card":"rated","fields":{"title":"Top rated"}}
+    {"type":"slot","slot":"low","card":"plain","fields":{"title":"Browse"}}
+    {"type":"card","slot":"top","card":"rated","verdict":"chosen","why":"first choice; no stars: the call for shops/r failed"}
+    {"type":"card","slot":"low","card":"pho","verdict":"failed","why":"no title: the call for shops/a failed"}
+    {"type":"card","slot":"low","card":"plain","verdict":"chosen","why":"every higher card was dropped"}
+    {"type":"call","service":"shops","keys":["r","a"],"outcome":"failed"}
+    {"type":"call","service":"shops","keys":["a"],"outcome":"failed","retry_of":1}
+    {"type":"call","service":"shops","keys":["r"],"outcome":"failed","retry_of":1}
+    {"type":"done","slots":2,"empty_slots":0,"calls":3,"keys":4,"retries":2}
+    `))
+}
+
+test "a budget may run out partway through a card" with scenarios {
+  layout = layout_with(
+    `"deadline_ms": 2000, "retry": {"shops": {"after_ms": 600, "max_calls": 1}}`,
+    [
+      slot("top", [
+        card("pair", "x=shops/a y=shops/b", required: `{"title": "{x.name}", "note": "{y.name}"}`),
+        plain("Browse"),
+      ]),
+      slot("low", [card("market", "s=shops/c")]),
+    ],
+  )
+  services = [service("shops", 50, `"tries": {"a": [{"fails": true}, {"slow_ms": 1000}]}`)]
+  expect_rehearsal(layout, services, prints(`
+    {"type":"slot","slot":"top","card":"plain","fields":{"title":"Browse"}}
+    {"type":"slot","slot":"low","fields":{}}
+    {"type":"card","slot":"top","card":"pair","verdict":"failed","why":"no note: the call for shops/b failed"}
+    {"type":"card","slot":"top","card":"plain","verdict":"chosen","why":"every higher card was dropped"}
+    {"type":"card","slot":"low","card":"market","verdict":"failed","why":"no title: the call for shops/c failed"}
+    {"type":"call","service":"shops","keys":["a","b","c"],"outcome":"failed"}
+    {"type":"call","service":"shops","keys":["a"],"outcome":"abandoned","retry_of":1}
+    {"type":"done","slots":2,"empty_slots":1,"calls":2,"keys":4,"retries":1}
+    `))
+}
