@@ -100,6 +100,29 @@ test "a time is refused just if it's after a deadline, and the message says whos
   expect time_ms <= deadline_ms
 }
 
+// Whether a layout with this deadline is refused if the member is 1 ms after it.
+fn is_refused_after(deadline_ms: Int, member: Str) -> Bool {
+  var source = `
+    {"deadline_ms": DEADLINE, "optional_by_ms": OPTIONAL,
+     "retry": {"shops": {"after_ms": RETRY, "max_calls": 1}},
+     "slots": [{"name": "top", "deadline_ms": SLOT,
+                "cards": [{"name": "a", "required": {}, "start_by_ms": START}]}]}
+    `.replace(member, "{deadline_ms + 1}")
+  for name in ["DEADLINE", "OPTIONAL", "RETRY", "SLOT", "START"] {
+    source = source.replace(name, "{deadline_ms}")
+  }
+
+  _ = read_text(source) catch Invalid(_) { return true }
+  false
+}
+
+test "a deadline that's too far off for the clock limits only other deadlines and retries" {
+  longest_ms = Duration.from_ms(Int.max_value()).ms()
+  member = each("OPTIONAL", "RETRY", "SLOT", "START")
+  expect is_refused_after(longest_ms, member)
+  expect is_refused_after(longest_ms + 1, member) == (member is "RETRY" | "SLOT")
+}
+
 fn read_retry_text(retry: Str) -> Map<Text, RetryPolicy> {
   read_text(`{"deadline_ms": 9, "slots": [], "retry": ` + retry + `}`).retry
 }
