@@ -80,15 +80,24 @@ data CardJson {
 
 data LookupJson { name: LookupName, service: Text, key: Text }
 
+// The times that are checked against a deadline. Those that are `free_if_endless` aren't limited
+// by one that's beyond a Duration's range of about 36,000 years.
+table TimeSetting | earliest_ms: Int | free_if_endless: Bool | refusal: Str {
+  optional_by     | 0                | true                  | "optional_by_ms is after the deadline"
+  retry_after     | 1                | false                 | "after_ms must be from 1 to the deadline"
+  slot_deadline   | 0                | false                 | "deadline_ms must be from 0 to the layout's deadline"
+  start_by        | 0                | true                  | "start_by_ms is after its slot's deadline"
+}
+
 // Reads a layout whose cards may use the services with these names.
 pub fn read(source: [u8], services: Set<Text>) -> Layout {
   given = json.decode_strict<LayoutJson>(source)
-  deadline = Duration.from_ms(given.deadline_ms)
   refuse_repeats(given.slots.map(slot => slot.name), "slots")
 
+  deadline = Duration.from_ms(given.deadline_ms)
   Layout {
     deadline,
-    optional_by: time_within(given.optional_by_ms, deadline, "optional_by_ms", "the deadline")
+    optional_by: given.optional_by_ms.map(ms => read_time(:optional_by, ms, given.deadline_ms))
       else deadline - deadline / 4,
     batch_window: Duration.from_ms(given.batch_window_ms),
     retry: read_retry(given.retry, given.deadline_ms, services),
@@ -106,11 +115,10 @@ fn read_retry(
   var policies = Map<Text, RetryPolicy>()
   for service, policy in given {
     refuse_unknown(service, services) catch e { fail e.inside("retry", service) }
-    if not (1 <= policy.after_ms <= deadline_ms) {
-      fail Invalid { message: "after_ms must be from 1 to the deadline" }.inside("retry", service)
+    after = read_time(:retry_after, policy.after_ms, deadline_ms) catch e {
+      fail e.inside("retry", service)
     }
 
-    after = Duration.from_ms(policy.after_ms)
     policies[service] = RetryPolicy { after, max_calls: policy.max_calls }
   }
 
@@ -121,35 +129,35 @@ fn read_slot(given: SlotJson, layout_deadline_ms: Milliseconds, services: Set<Te
   refuse_repeats(given.cards.map(card => card.name), "cards")
 
   deadline_ms = given.deadline_ms else layout_deadline_ms
-  if not (0 <= deadline_ms <= layout_deadline_ms) {
-    fail Invalid { message: "deadline_ms must be from 0 to the layout's deadline" }
-  }
+  deadline = read_time(:slot_deadline, deadline_ms, layout_deadline_ms)
 
-  deadline = Duration.from_ms(deadline_ms)
   var cards = List<Card>()
-  for rank, card in given.cards {
-    cards.push(
-      {
-        start_by = time_within(card.start_by_ms, deadline, "start_by_ms", "its slot's deadline")
-          else usual_start(rank, given.cards.size, deadline)
-        read_card(card, start_by, services)
-      } catch e {
-        fail e.inside("card", card.name)
-      }
-    )
+  for rank, given_card in given.cards {
+    default_start = usual_start(rank, given.cards.size, deadline_ms)
+    card = read_card(given_card, default_start, deadline_ms, services) catch e {
+      fail e.inside("card", given_card.name)
+    }
+
+    cards.push(card)
   }
 
   Slot { name: given.name, deadline, cards }
 }
 
 // Spreads a slot's cards over the first half of its time, so that even the last has half of it.
-fn usual_start(rank: Size, card_count: Size, deadline: Duration) -> Duration {
+fn usual_start(rank: Size, card_count: Size, deadline_ms: Milliseconds) -> Duration {
   require rank < card_count
 
-  if rank == 0 { 0s } else { deadline / 2 / (card_count - 1) * rank }
+  if rank == 0 { 0s } else { Duration.from_ms(deadline_ms) / 2 / (card_count - 1) * rank }
 }
 
-fn read_card(given: CardJson, start_by: Duration, services: Set<Text>) -> Card {
+fn read_card(
+  given: CardJson,
+  default_start: Duration,
+  deadline_ms: Milliseconds,
+  services: Set<Text>,
+) -> Card {
+  start_by = given.start_by_ms.map(ms => read_time(:start_by, ms, deadline_ms)) else default_start
   names: List<Text> = given.lookups.map(lookup => lookup.name)
   refuse_repeats(names, "lookups")
   refuse_repeats(given.required.keys() + given.optional.keys(), "fields")
@@ -186,18 +194,11 @@ fn read_template(source: Str, lookup_names: [Text], subject: Str) -> Template {
   }
 }
 
-fn time_within(
-  given: Milliseconds?,
-  deadline: Duration,
-  setting: Str,
-  deadline_name: Str,
-) -> Duration? {
-  time = Duration.from_ms(try given)
-  if time > deadline {
-    fail Invalid { message: "{setting} is after {deadline_name}" }
-  }
-
-  time
+fn read_time(setting: TimeSetting, ms: Int, deadline_ms: Milliseconds) -> Duration {
+  is_endless = Duration.from_ms(deadline_ms).ms() < deadline_ms
+  is_late = ms > deadline_ms and not (is_endless and setting.free_if_endless)
+  if ms < setting.earliest_ms or is_late { fail Invalid { message: setting.refusal } }
+  Duration.from_ms(ms)
 }
 
 fn refuse_unknown(service: Str, services: Set<Text>) {
