@@ -97,8 +97,9 @@ pub fn closing_trace(assembly: Assembly) -> List<Line> {
   times = send_times(assembly.ledger.calls)
   var lines = List<Line>()
   for position, slot in layout.slots {
+    sent = SentSlot { layout, slot, choice: assembly.screen.sent[position], send_times: times }
     for rank, card in slot.cards {
-      (verdict, why) = explain(layout, slot, assembly.screen.sent[position], rank, times)
+      (verdict, why) = sent.explain(rank)
       started_ms = assembly.started.get(CardId { slot: position, rank }).map(time => time.ms())
       lines.push(:card(CardLine { slot: slot.name, card: card.name, verdict, why, started_ms }))
     }
@@ -131,58 +132,62 @@ fn send_times(calls: [CallRecord]) -> SendTimes {
   times
 }
 
-fn explain(
-  layout: Layout,
-  slot: Slot,
-  choice: Choice,
-  rank: Size,
-  times: SendTimes,
-) -> (Verdict, Text) {
-  if choice.dropped.get(rank) is some(drop) { return explain_drop(layout, drop, choice.at, times) }
-
-  content = choice.shown else panic("an empty slot has dropped all of its cards")
-  if rank == choice.dropped.size {
-    return (:chosen, explain_choice(content, rank, choice.at, times))
-  }
-
-  (:outranked, "{slot.cards[choice.dropped.size].name} ranks higher, and was shown")
+// A slot that's been sent, with all that it takes to explain its cards.
+data SentSlot {
+  layout: read Layout,
+  slot: read Slot,
+  choice: read Choice,
+  send_times: read SendTimes,
 }
 
-fn explain_drop(
-  layout: Layout,
-  drop: Drop,
-  settled_at: Duration,
-  times: SendTimes,
-) -> (Verdict, Text) {
+fn SentSlot.explain(self, rank: Size) -> (Verdict, Text) {
+  if @choice.dropped.get(rank) is some(drop) { return @explain_drop(drop) }
+
+  content = @choice.shown else panic("an empty slot has dropped all of its cards")
+  winner = @choice.dropped.size
+  if rank == winner { return (:chosen, @explain_winner(content)) }
+  (:outranked, "{@slot.cards[winner].name} ranks higher, and was shown")
+}
+
+fn SentSlot.explain_drop(self, drop: Drop) -> (Verdict, Text) {
   match drop {
-    :failed(lack) => (:failed, describe_lack(lack, settled_at, times))
-    :out_of_time(lack) => (:out_of_time, describe_lack(lack, settled_at, times))
+    :failed(lack) => (:failed, @describe_lack(lack))
+    :out_of_time(lack) => (:out_of_time, @describe_lack(lack))
     :ruled_out(clash) =>
-      (:ruled_out, "merchant {clash.merchant} is already in {layout.slots[clash.slot].name}")
+      (:ruled_out, "merchant {clash.merchant} is already in {@layout.slots[clash.slot].name}")
   }
 }
 
-fn explain_choice(content: Content, rank: Size, settled_at: Duration, times: SendTimes) -> Text {
-  var why: Text = if rank == 0 { "first choice" } else { "every higher card was dropped" }
-  for lack in content.left_out { why.add("; {describe_lack(lack, settled_at, times)}") }
+fn SentSlot.explain_winner(self, content: Content) -> Text {
+  var why: Text = if @choice.dropped.is_empty() {
+    "first choice"
+  } else {
+    "every higher card was dropped"
+  }
+
+  for lack in content.left_out { why.add("; {@describe_lack(lack)}") }
   why
 }
 
-fn describe_lack(lack: Lack, settled_at: Duration, times: SendTimes) -> Text {
+fn SentSlot.describe_lack(self, lack: Lack) -> Text {
   need: Str = match lack.need {
     :merchant => "merchant"
     :field(name) => name
   }
 
   match lack.gap {
-    // Whole milliseconds are compared, so that the reason agrees with the times that are printed.
-    :awaiting(query) if times.get(query) is some(sent_at) and sent_at.ms() < settled_at.ms() =>
+    :awaiting(query) if @was_asked_in_time(query) =>
       "no {need}: {describe_query(query)} didn't arrive in time"
     :awaiting(query) => "no {need}: {describe_query(query)} wasn't asked for in time"
     :call_failed(query) => "no {need}: the call for {describe_query(query)} failed"
     :no_record(query) => "no {need}: {describe_query(query)} doesn't exist"
     :no_field(query, field) => "no {need}: {describe_query(query)} has no {field}"
   }
+}
+
+// Whole milliseconds are compared, so that the reason agrees with the times that are printed.
+fn SentSlot.was_asked_in_time(self, query: Query) -> Bool {
+  @send_times.get(query) is some(sent_at) and sent_at.ms() < @choice.at.ms()
 }
 
 fn describe_query(query: Query) -> Text { "{query.service}/{query.key}" }
@@ -219,16 +224,16 @@ spec fn explains(
   choice = screen.sent.get(position) else return false
   card = slot.cards.get(rank) else return false
   drop = choice.dropped.get(rank)
+  sent = SentSlot { layout: screen.layout, slot, choice, send_times: times }
   line.slot == slot.name and line.card == card.name and match line.verdict {
     :chosen => rank == choice.dropped.size
       and choice.shown is some(content)
-      and line.why == explain_choice(content, rank, choice.at, times)
+      and line.why == sent.explain_winner(content)
     :outranked => rank > choice.dropped.size
       and choice.shown is not none
       and line.why == "{slot.cards[choice.dropped.size].name} ranks higher, and was shown"
-    :failed => drop is some(:failed(lack)) and line.why == describe_lack(lack, choice.at, times)
-    :out_of_time =>
-      drop is some(:out_of_time(lack)) and line.why == describe_lack(lack, choice.at, times)
+    :failed => drop is some(:failed(lack)) and line.why == sent.describe_lack(lack)
+    :out_of_time => drop is some(:out_of_time(lack)) and line.why == sent.describe_lack(lack)
     :ruled_out => drop is some(:ruled_out(clash))
       and clash.slot < position
       and screen.sent[clash.slot].shown?.merchant == clash.merchant
