@@ -7,6 +7,7 @@ import json
 import system
 import ./assembly { Assembly }
 import ./layout
+import ./report { Times }
 import ./services { Services }
 import ./worker
 
@@ -37,8 +38,9 @@ fn run(options: Options) {
   }
 
   assembly = Assembly(wanted, stand_ins.batch_limits())
+  times: Times = if options.no_times { :hidden } else { :shown }
   with Services = stand_ins {
-    worker.run(assembly, text => io.write_stdout(text), shows_times: not options.no_times) catch e {
+    worker.run(assembly, times, text => io.write_stdout(text)) catch e {
       fail Failure.lost_output("the output is incomplete: {e}")
     }
   }

@@ -3,7 +3,7 @@
 import json
 import sim
 import server/scenarios { CommandResult, run_command, start_command, wait }
-import ./report { Line }
+import ./timed_lines { Line }
 
 const example_layout: [u8] = embed "../examples/layout.json"
 const good_day: [u8] = embed "../examples/good-day.json"

@@ -2,8 +2,9 @@
 // time, follows each chain of lookups by hand, and calls none of the program's code.
 import sim
 import ./batches { Call }
-import ./report { CallLine, CallOutcome, CardLine, DoneLine, SlotLine, Verdict }
+import ./report { CallOutcome, CardLine, DoneLine, Verdict }
 import ./runs { Pause, deadline_ms }
+import ./timed_lines { CallLine, SlotLine }
 import ./worlds {
   Candidate, Output, Service, Source, World, contested_world, crowded_world, hurried_world,
   retrying_world,

@@ -8,51 +8,51 @@ import ./ledger { CallRecord }
 import ./lookups { Query }
 import ./screen { Choice, Drop, Screen }
 
+// Whether the lines have their times. Without them, two runs can be compared.
+pub type Times = shown | hidden
+
+// A time in a line, in whole milliseconds. Make each one with `stamp`, so that it can be hidden.
+pub type Timestamp = Int?
+
+fn Times.stamp(self, time: Duration?) -> Timestamp {
+  if self is :hidden { none } else { (try time).ms() }
+}
+
 pub type Line = slot(SlotLine) | card(CardLine) | call(CallLine) | done(DoneLine)
 
 pub Line is Json { tag = :member("type") }
 
 pub data SlotLine {
   slot: Text,
-  at_ms: Int,
+  at_ms: Timestamp,
   card: Text? = none,
   merchant: Text? = none,
   fields: Map<Text, Text>,
 }
 
 pub type Verdict = chosen | failed | ruled_out | out_of_time | outranked
-pub data CardLine { slot: Text, card: Text, verdict: Verdict, why: Text, started_ms: Int? }
+pub data CardLine { slot: Text, card: Text, verdict: Verdict, why: Text, started_ms: Timestamp }
 
 pub type CallOutcome = answered | failed | abandoned
 
 pub data CallLine {
   service: Text,
   keys: List<Text>,
-  sent_ms: Int,
+  sent_ms: Timestamp,
   outcome: CallOutcome,
-  ended_ms: Int?,
+  ended_ms: Timestamp,
   retry_of: Int?,  // The place of the key's first call among these lines, from 1.
 }
 
 pub data DoneLine { slots: Int, empty_slots: Int, calls: Int, keys: Int, retries: Int? }
 
-pub fn Line.printed(self, shows_times: Bool = true) -> Text {
-  object = json.encode(self)
-  (if shows_times { object } else { without_times(object) }) + "\n"
-}
+pub fn Line.printed(self) -> Text { json.encode(self) + "\n" }
 
-// Only the line's own members are removed, since a card may have a field with one of these names.
-fn without_times(object: Str) -> Text {
-  var members = json.try_decode<Map<Text, json.RawJson>>(object) else panic("a line is an object")
-  members.retain((name, _) => name is not "at_ms" | "started_ms" | "sent_ms" | "ended_ms")
-  json.encode(members)
-}
-
-pub fn slot_line(slot: Slot, choice: Choice) -> Line {
+pub fn slot_line(slot: Slot, choice: Choice, times: Times) -> Line {
   // The line shows the winner, with all of its content and nothing else.
   claim result is :slot(line)
     and line.slot == slot.name
-    and line.at_ms == choice.at.ms()
+    and tells(line.at_ms, choice.at, times)
     and if choice.shown is some(shown) {
       slot.cards.get(choice.dropped.size) is some(winner)
         and line.card == winner.name
@@ -62,11 +62,11 @@ pub fn slot_line(slot: Slot, choice: Choice) -> Line {
       line.card is none and line.merchant is none and line.fields.is_empty()
     }
 
-  content = choice.shown
-    else return :slot(SlotLine { slot: slot.name, at_ms: choice.at.ms(), fields: Map() })
+  at_ms = times.stamp(choice.at)
+  content = choice.shown else return :slot(SlotLine { slot: slot.name, at_ms, fields: Map() })
   :slot(SlotLine {
     slot: slot.name,
-    at_ms: choice.at.ms(),
+    at_ms,
     card: slot.cards[choice.dropped.size].name,
     merchant: content.merchant,
     fields: content.fields,
@@ -74,7 +74,7 @@ pub fn slot_line(slot: Slot, choice: Choice) -> Line {
 }
 
 // A line for every card and every call, and then the totals.
-pub fn closing_trace(assembly: Assembly) -> List<Line> {
+pub fn closing_trace(assembly: Assembly, times: Times) -> List<Line> {
   require assembly.screen.is_finished()
 
   // Each card and each call has one line, in order, which tells the truth about it.
@@ -83,29 +83,29 @@ pub fn closing_trace(assembly: Assembly) -> List<Line> {
   claim every position, slot in slots {
     every rank in 0..slot.cards.size {
       result.get(card_count(slots[..position]) + rank) is some(:card(line))
-        and explains(line, assembly.screen, position, rank, send_times(assembly.ledger.calls))
+        and explains(line, assembly.screen, position, rank, first_send_times(assembly.ledger.calls))
     }
   }
 
   claim every number, record in assembly.ledger.calls {
-    result.get(card_count(slots) + number) is some(:call(line)) and describes(line, record)
+    result.get(card_count(slots) + number) is some(:call(line)) and describes(line, record, times)
   }
 
   claim result.last() is some(:done(_))
 
   layout = assembly.screen.layout
-  times = send_times(assembly.ledger.calls)
+  send_times = first_send_times(assembly.ledger.calls)
   var lines = List<Line>()
   for position, slot in layout.slots {
-    sent = SentSlot { layout, slot, choice: assembly.screen.sent[position], send_times: times }
+    sent = SentSlot { layout, slot, choice: assembly.screen.sent[position], send_times }
     for rank, card in slot.cards {
       (verdict, why) = sent.explain(rank)
-      started_ms = assembly.started.get(CardId { slot: position, rank }).map(time => time.ms())
+      started_ms = times.stamp(assembly.started.get(CardId { slot: position, rank }))
       lines.push(:card(CardLine { slot: slot.name, card: card.name, verdict, why, started_ms }))
     }
   }
 
-  for record in assembly.ledger.calls { lines.push(call_line(record)) }
+  for record in assembly.ledger.calls { lines.push(call_line(record, times)) }
   retries = assembly.ledger.calls.count(record => record.retry_of is not none)
   lines.push(:done(DoneLine {
     slots: layout.slots.size,
@@ -121,15 +121,15 @@ pub fn closing_trace(assembly: Assembly) -> List<Line> {
 // When each key was first asked for.
 type SendTimes = Map<Query, Duration>
 
-fn send_times(calls: [CallRecord]) -> SendTimes {
-  var times = SendTimes()
+fn first_send_times(calls: [CallRecord]) -> SendTimes {
+  var send_times = SendTimes()
   for record in calls {
     if record.retry_of is not none { continue }
     service = record.call.service
-    for key in record.call.keys { times[Query { service, key }] = record.sent_at }
+    for key in record.call.keys { send_times[Query { service, key }] = record.sent_at }
   }
 
-  times
+  send_times
 }
 
 // A slot that's been sent, with all that it takes to explain its cards.
@@ -192,19 +192,19 @@ fn SentSlot.was_asked_in_time(self, query: Query) -> Bool {
 
 fn describe_query(query: Query) -> Text { "{query.service}/{query.key}" }
 
-fn call_line(record: CallRecord) -> Line {
-  (outcome, ended_ms): (CallOutcome, Int?) = match record.outcome {
-    :answered(time) => (:answered, time.ms())
-    :failed(time) => (:failed, time.ms())
+fn call_line(record: CallRecord, times: Times) -> Line {
+  (outcome, ended_at): (CallOutcome, Duration?) = match record.outcome {
+    :answered(time) => (:answered, time)
+    :failed(time) => (:failed, time)
     :unanswered => (:abandoned, none)
   }
 
   :call(CallLine {
     service: record.call.service,
     keys: record.call.keys,
-    sent_ms: record.sent_at.ms(),
+    sent_ms: times.stamp(record.sent_at),
     outcome,
-    ended_ms,
+    ended_ms: times.stamp(ended_at),
     retry_of: record.retry_of.map(number => number + 1),
   })
 }
@@ -218,13 +218,13 @@ spec fn explains(
   screen: Screen,
   position: Int,
   rank: Int,
-  times: SendTimes,
+  send_times: SendTimes,
 ) -> Bool {
   slot = screen.layout.slots.get(position) else return false
   choice = screen.sent.get(position) else return false
   card = slot.cards.get(rank) else return false
   drop = choice.dropped.get(rank)
-  sent = SentSlot { layout: screen.layout, slot, choice, send_times: times }
+  sent = SentSlot { layout: screen.layout, slot, choice, send_times }
   line.slot == slot.name and line.card == card.name and match line.verdict {
     :chosen => rank == choice.dropped.size
       and choice.shown is some(content)
@@ -242,18 +242,22 @@ spec fn explains(
   }
 }
 
-spec fn describes(line: CallLine, record: CallRecord) -> Bool {
+spec fn describes(line: CallLine, record: CallRecord, times: Times) -> Bool {
   line.service == record.call.service
     and line.keys == record.call.keys
-    and line.sent_ms == record.sent_at.ms()
+    and tells(line.sent_ms, record.sent_at, times)
     and (if record.retry_of is some(first) {
       line.retry_of == first + 1
     } else {
       line.retry_of is none
     })
     and match line.outcome {
-      :answered => record.outcome is :answered(time) and line.ended_ms == time.ms()
-      :failed => record.outcome is :failed(time) and line.ended_ms == time.ms()
+      :answered => record.outcome is :answered(time) and tells(line.ended_ms, time, times)
+      :failed => record.outcome is :failed(time) and tells(line.ended_ms, time, times)
       :abandoned => record.outcome is :unanswered and line.ended_ms is none
     }
+}
+
+spec fn tells(stamp: Timestamp, time: Duration, times: Times) -> Bool {
+  if times is :shown { stamp == time.ms() } else { stamp is none }
 }

@@ -32,23 +32,23 @@ fn finished_assembly() -> Assembly {
 
 test "a slot's line has its card, and has `fields` even if it's empty" {
   screen = finished_assembly().screen
-  expect slot_line(screen.layout.slots[0], screen.sent[0]).printed()
+  expect slot_line(screen.layout.slots[0], screen.sent[0], :shown).printed()
     == `
       {"type":"slot","slot":"s0","at_ms":15,"card":"a","merchant":"m1","fields":{"title":"Pho \"9\""}}
       `
       + "\n"
-  expect slot_line(screen.layout.slots[1], screen.sent[1]).printed()
+  expect slot_line(screen.layout.slots[1], screen.sent[1], :shown).printed()
     == `{"type":"slot","slot":"s1","at_ms":45,"fields":{}}` + "\n"
 }
 
 test "a card that has no fields is still shown with that member" {
   screen = assemble([[`{"name": "bare", "required": {}}`]]).screen
-  expect slot_line(screen.layout.slots[0], screen.sent[0]).printed()
+  expect slot_line(screen.layout.slots[0], screen.sent[0], :shown).printed()
     == `{"type":"slot","slot":"s0","at_ms":0,"card":"bare","fields":{}}` + "\n"
 }
 
 fn explanations(assembly: Assembly) -> List<Text> {
-  closing_trace(assembly).filter_map(line => {
+  closing_trace(assembly, :shown).filter_map(line => {
     :card(card) = line else return none
     "{card.slot} {card.card} {card.verdict.name}: {card.why}"
   })
@@ -104,7 +104,7 @@ test "a service isn't blamed for a lookup that was sent after its slot" {
 }
 
 test "the trace ends with every call and the totals" {
-  expect closing_trace(finished_assembly())[7..].map(line => json.encode(line)) == [
+  expect closing_trace(finished_assembly(), :shown)[7..].map(line => json.encode(line)) == [
     `{"type":"call","service":"shops","keys":["a","b"],"sent_ms":5,"outcome":"answered","ended_ms":15}`,
     `{"type":"call","service":"orders","keys":["ann"],"sent_ms":5,"outcome":"abandoned"}`,
     `{"type":"call","service":"shops","keys":["c"],"sent_ms":20,"outcome":"answered","ended_ms":30}`,
@@ -115,8 +115,11 @@ test "the trace ends with every call and the totals" {
 
 test "without times, a card keeps a field that's named like one" {
   fields: Map<Text, Text> = Map.of_pairs([("at_ms", "\"é\"\n"), ("sent_ms", "5")])
-  line = Line.slot(SlotLine { slot: "at_ms", at_ms: 7, card: "a", fields })
-  expect line.printed(shows_times: false) == line.printed().replace(`"at_ms":7,`, "")
+  choice = Choice { at: 7ms, dropped: [], shown: Content { merchant: none, fields, left_out: [] } }
+  slot = Slot { ..layout_of([[plain_card]]).slots[0], name: "at_ms" }
+  with_times = slot_line(slot, choice, :shown).printed()
+  expect with_times.contains(`"at_ms":7,`)
+  expect slot_line(slot, choice, :hidden).printed() == with_times.replace(`"at_ms":7,`, "")
 }
 
 test "a retry has its own line, and doesn't hide that the first call was sent in time" {
@@ -125,7 +128,7 @@ test "a retry has its own line, and doesn't hide that the first call was sent in
   assembly = assemble_without_replies(layout)
   expect explanations(assembly)[0]
     == "s0 rated chosen: first choice; no stars: shops/a didn't arrive in time"
-  expect closing_trace(assembly)[3..].map(line => json.encode(line)) == [
+  expect closing_trace(assembly, :shown)[3..].map(line => json.encode(line)) == [
     `{"type":"call","service":"shops","keys":["a"],"sent_ms":350,"outcome":"abandoned","retry_of":1}`,
     `{"type":"done","slots":2,"empty_slots":1,"calls":2,"keys":2,"retries":1}`,
   ]

@@ -31,7 +31,7 @@ pub fn run_worker<E>(
     with Services = Unreliable {} {
       earlier = Services.send.calls.size
       _ = tasks.all(
-        () => worker.run(assembly, text => {
+        () => worker.run(assembly, :shown, text => {
           on_write(text)
           printed.add(text)
         }),

@@ -4,7 +4,7 @@ import queue { Queue }
 import tasks
 import ./assembly { Assembly }
 import ./ledger { CallRecord }
-import ./report
+import ./report { Times }
 import ./services { Attempt, Services }
 
 // The layout limits how much can be in the queue, so nobody ever waits for room.
@@ -15,7 +15,7 @@ shared port Outbox = Queue<Text> { handle }
 fn outbox(take request: queue.Request<Text>) -> queue.Response<Text> { Outbox.handle(request) }
 
 // Passes each slot's line to `write` as soon as it's settled, and then the trace.
-pub fn run<E>(take assembly: Assembly, write: fn(Str) fails E, shows_times: Bool = true) {
+pub fn run<E>(take assembly: Assembly, times: Times, write: fn(Str) fails E) {
   with Outbox = Queue<Text>.new(unbounded) {
     _ = tasks.all(
       () => {
@@ -23,7 +23,7 @@ pub fn run<E>(take assembly: Assembly, write: fn(Str) fails E, shows_times: Bool
         while queue.pop_many(outbox, unbounded) is :ok(texts) { write(texts.join("")) }
       },
       () => {
-        coordinate(assembly, shows_times)
+        coordinate(assembly, times)
         queue.close(outbox)
       },
     )
@@ -31,12 +31,12 @@ pub fn run<E>(take assembly: Assembly, write: fn(Str) fails E, shows_times: Bool
 }
 
 // The calls that are still open when the screen is finished are abandoned.
-fn coordinate(take assembly: Assembly, shows_times: Bool) {
+fn coordinate(take assembly: Assembly, times: Times) {
   require assembly.ledger.calls.is_empty()
 
   start = Clock.monotonic()
   var now = 0s, due_times = List<Duration>()  // When each call's reply is due, by its number.
-  while step(edit assembly, edit due_times, start, now, shows_times) is some(wake_at) {
+  while step(edit assembly, edit due_times, start, now, times) is some(wake_at) {
     next_reply = next_reply_time(assembly.ledger.calls, due_times) else wake_at
 
     // `tasks.sleep` may be 1 ms late, which could be all the time that a hurried batch has left.
@@ -49,7 +49,7 @@ fn coordinate(take assembly: Assembly, shows_times: Bool) {
     now = if left_at > now and left_at >= wake_at { left_at } else { Clock.monotonic() - start }
   }
 
-  enqueue(report.closing_trace(assembly).map(line => line.printed(shows_times)).join(""))
+  enqueue(report.closing_trace(assembly, times).map(line => line.printed()).join(""))
 }
 
 fn next_reply_time(calls: [CallRecord], due_times: [Duration]) -> Duration? {
@@ -67,7 +67,7 @@ fn step(
   edit due_times: List<Duration>,
   start: MonotonicTime,
   now: Duration,
-  shows_times: Bool,
+  times: Times,
 ) -> Duration? {
   proved require due_times.size == assembly.ledger.calls.size
   claim due_times.size == assembly.ledger.calls.size
@@ -82,7 +82,7 @@ fn step(
   claim last Assembly.advance returned time and time == result
 
   // Each new slot and each new call is handed on once, in order.
-  claim before report.slot_line(slot, _) {
+  claim before report.slot_line(slot, _, _) {
     (old assembly).screen.layout.slots.get(
       (old assembly).screen.sent.size + report.slot_line.calls.size
     ) == slot
@@ -92,14 +92,14 @@ fn step(
   claim Services.send.calls.size == assembly.ledger.calls.size - (old assembly).ledger.calls.size
 
   // What's handed on is that slot's own line, and that call's own service and keys.
-  claim every report.slot_line(slot, choice) returned _ {
-    any position, sent in assembly.screen.sent {
+  claim every report.slot_line(slot, choice, line_times) returned _ {
+    line_times == times and any position, sent in assembly.screen.sent {
       assembly.screen.layout.slots.get(position) == slot and identical(sent, choice)
     }
   }
 
-  claim before report.Line.printed(line, has_times) {
-    last report.slot_line returned made and identical(made, line) and has_times == shows_times
+  claim before report.Line.printed(line) {
+    last report.slot_line returned made and identical(made, line)
   }
 
   claim before enqueue(text) {
@@ -138,9 +138,7 @@ fn step(
 
   screen = assembly.screen
   for position in first_slot..screen.sent.size {
-    enqueue(
-      report.slot_line(screen.layout.slots[position], screen.sent[position]).printed(shows_times)
-    )
+    enqueue(report.slot_line(screen.layout.slots[position], screen.sent[position], times).printed())
   }
 
   wake_at

@@ -1,9 +1,9 @@
 import json
 import sim
 import ./layout { Layout, RetryPolicy }
-import ./report { Line, SlotLine }
 import ./runs { Pause, Run, Stall, StallingClock, run_worker }
 import ./samples { layout_of, plain_card, shop_card }
+import ./timed_lines { Line, SlotLine }
 
 const stand_ins = `
   {"orders": {"latency_ms": 30, "records": {"ann": {"shop": "m1", "dish": "Soup"}}},

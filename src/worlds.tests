@@ -5,9 +5,10 @@ import ./assembly { Assembly }
 import ./batches { BatchLimit, Call }
 import ./layout
 import ./ledger { Reply }
-import ./report { CallLine, CallOutcome, CardLine, DoneLine, Line, SlotLine }
+import ./report { CallOutcome, CardLine, DoneLine }
 import ./runs { Pause, Run, Stall, StallingClock, Time, deadline_ms, run_worker }
 import ./services
+import ./timed_lines { CallLine, Line, SlotLine }
 
 // There are few services and keys, so that cards often share lookups and merchants.
 pub type Key = Int where 0 <= it < 3
@@ -239,9 +240,11 @@ pub fn World.assemble_in_turns(self) -> Output {
   }
 
   screen = assembly.screen
-  slots =
-    List.filled_by(@slots.size, at => report.slot_line(screen.layout.slots[at], screen.sent[at]))
-  printed = (slots + report.closing_trace(assembly)).map(line => line.printed()).join("")
+  slots = List.filled_by(
+    @slots.size,
+    at => report.slot_line(screen.layout.slots[at], screen.sent[at], :shown),
+  )
+  printed = (slots + report.closing_trace(assembly, :shown)).map(line => line.printed()).join("")
   read_output(Run { printed, calls_received: assembly.ledger.calls.map(record => record.call) })
 }
 
