@@ -44,7 +44,7 @@ pub fn Assembly.new(take layout: Layout, take limits: Map<Text, BatchLimit>) -> 
   Assembly { screen: Screen(layout), ledger, batcher }
 }
 
-// Adds the slots that are settled to `screen.sent`, and the calls that are due to `ledger.calls`.
+// Adds the slots that are settled to `screen.sent`, and the calls that leave to `ledger.calls`.
 // Returns when to advance again if no reply comes first, or none once the screen is finished. That
 // time is `now` if a service's last retry has just left other keys without hope.
 //
@@ -66,11 +66,11 @@ pub fn Assembly.advance(
     every slot in @screen.layout.slots[@screen.sent.size..] { not (now < slot.deadline < wake_at) }
   }
 
-  // A key fails just when no call can answer it, and nobody sleeps on one that's lost.
+  // A key fails just when no call can answer it, and nobody sleeps on one that's hopeless.
   claim @ledger.has_given_up(old @ledger, now)
   claim if result is some(wake_at) and wake_at > now {
     every query: Query {
-      @ledger.answers.has(query) or not @ledger.is_lost(query, now)
+      @ledger.answers.has(query) or not @ledger.is_hopeless(query, now)
     }
   }
 
@@ -79,7 +79,7 @@ pub fn Assembly.advance(
 
   // No retry is early, and the time for one isn't slept through.
   claim has_timely_retries(@ledger, old @ledger.calls.size, now)
-  claim if result is some(wake_at) { @ledger.has_none_due(now, wake_at) }
+  claim if result is some(wake_at) { @ledger.has_no_retry_time_between(now, wake_at) }
 
   // No retry is spent only for cards that can't be shown.
   claim every number in old @ledger.calls.size..@ledger.calls.size {
@@ -131,7 +131,7 @@ pub fn Assembly.advance(
   if @screen.is_finished() { return none }
 
   plan = fallbacks.plan(@screen, @ledger.answers, now)
-  needed: List<Query> = if @ledger.has_due_call(now) {
+  needed: List<Query> = if @ledger.has_retryable_call(now) {
     retries.needed(@screen, plan, @ledger.answers, now)
   } else {
     []
@@ -144,7 +144,7 @@ pub fn Assembly.advance(
     else panic("the screen is finished once the layout's deadline has come")
   if plan.next_start is some(time) { wake_at = min(wake_at, time) }
   if @batcher.next_due() is some(time) { wake_at = min(wake_at, time) }
-  if @ledger.next_due(now) is some(time) { wake_at = min(wake_at, time) }
+  if @ledger.next_retry_time(now) is some(time) { wake_at = min(wake_at, time) }
   wake_at
 }
 
@@ -187,8 +187,8 @@ fn Assembly.send_first_calls(
   delay
 }
 
-// Retries those of the needed keys that are due. Returns false if it stopped because some keys have
-// lost their last chance, since that changes which cards are worth a retry.
+// Retries those of the needed keys that are retryable. Returns false if it stopped because some
+// keys have become hopeless, since that changes which cards are worth a retry.
 fn send_retries(edit ledger: Ledger, needed: [Query], now: Duration, delay: Delay) -> Bool {
   claim ledger.follows(old ledger) and ledger.only_adds_to(old ledger)
   claim every number in (old ledger).calls.size..ledger.calls.size {
@@ -202,8 +202,8 @@ fn send_retries(edit ledger: Ledger, needed: [Query], now: Duration, delay: Dela
   claim result or ledger.calls.size > (old ledger).calls.size
   claim if result {
     every query: Query {
-      if ledger.is_lost(query, now) {
-        ledger.answers.has(query) or (old ledger).is_lost(query, now)
+      if ledger.is_hopeless(query, now) {
+        ledger.answers.has(query) or (old ledger).is_hopeless(query, now)
       }
     }
   }
@@ -211,7 +211,7 @@ fn send_retries(edit ledger: Ledger, needed: [Query], now: Duration, delay: Dela
   for query in needed {
     if not ledger.retry(query, now, delay) { continue }
     was_last = ledger.usable_policy(query.service, now) is none
-    if was_last and not ledger.hopeless(now).is_empty() { return false }
+    if was_last and not ledger.hopeless_keys(now).is_empty() { return false }
   }
 
   true
@@ -239,12 +239,12 @@ spec fn are_in_time(
   }
 }
 
-// Each retry from this number on is for a key that was due for one by the time that it was sent.
+// Each retry from this number on is for a key whose first call had failed or was slow by `now`.
 spec fn has_timely_retries(ledger: Ledger, from: Int, now: Duration) -> Bool {
   every number, record in ledger.calls {
     if number >= from and record.retry_of is not none {
       record.sent_at >= now and every query: Query {
-        if record.call.asks(query) { ledger.is_overdue(query, now) }
+        if record.call.asks(query) { ledger.is_failed_or_slow(query, now) }
       }
     }
   }

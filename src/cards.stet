@@ -85,7 +85,7 @@ spec fn is_lack_of(field: Field, lack: Lack, links: [Link], answers: Answers) ->
   lack.need == :field(field.name) and lookups.holds_up(lack.gap, field.value, links, answers)
 }
 
-spec fn is_lost(value: Value) -> Bool { value is :missing(gap) and gap is not :awaiting(_) }
+spec fn has_final_gap(value: Value) -> Bool { value is :missing(gap) and gap is not :awaiting(_) }
 
 pub fn assess(card: Card, answers: Answers) -> Progress {
   claim never panics
@@ -97,8 +97,8 @@ pub fn assess(card: Card, answers: Answers) -> Progress {
     == ((if card.merchant is some(template) { lookups.fill(template, chain, answers) is :known(_) })
       and every field in card.required { lookups.fill(field.value, chain, answers) is :known(_) })
   claim (result.state is :failed(_))
-    == ((card.merchant is some(template) and is_lost(lookups.fill(template, chain, answers)))
-      or any field in card.required { is_lost(lookups.fill(field.value, chain, answers)) })
+    == ((card.merchant is some(template) and has_final_gap(lookups.fill(template, chain, answers)))
+      or any field in card.required { has_final_gap(lookups.fill(field.value, chain, answers)) })
   claim if result.state is :ready(content) {
     is_complete(card, content) and content.merchant == result.merchant
   }
@@ -159,7 +159,7 @@ fn fill_in(
   claim result.is_empty()
     == every field in wanted { lookups.fill(field.value, links, answers) is :known(_) }
   claim (any lack in result { lack.gap.is_final() })
-    == any field in wanted { is_lost(lookups.fill(field.value, links, answers)) }
+    == any field in wanted { has_final_gap(lookups.fill(field.value, links, answers)) }
   claim if result.is_empty() {
     every field in wanted { fields.has(field.name) }
   }

@@ -10,7 +10,7 @@ pub data CardId { slot: Size, rank: Size }
 pub data Plan {
   wanted: List<(CardId, List<Query>)> = [],
   doomed: Set<CardId> = Set(),   // The cards whose merchant a slot above is sure to use up.
-  next_start: Duration? = none,  // When the next card that's held back is due to start.
+  next_start: Duration? = none,  // When the next card that's held back gets its turn.
 }
 
 // The merchants that some unsent slots may still take.

@@ -12,7 +12,7 @@ pub data Layout {
 } where optional_by <= deadline and slots.all(slot => slot.deadline <= deadline)
 
 pub data RetryPolicy {
-  after: Duration,  // How long a first call may stay open before its keys are due for a retry.
+  after: Duration,  // How long a first call may stay open before its keys are retryable.
   max_calls: CallCount,
 }
 

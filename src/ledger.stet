@@ -150,11 +150,11 @@ pub fn Ledger.send_all(edit self, calls: [Call], now: Duration) {
   }
 }
 
-// Records a second call for the key, if it's due for one and may have one. The call leaves `delay`
+// Records a second call for the key, if it's retryable and may have one. The call leaves `delay`
 // after now, which has to be before the deadline too. Returns whether it did.
 pub fn Ledger.retry(edit self, query: Query, now: Duration, delay: Delay = 0s) -> Bool {
   claim result
-    == ((old self).is_overdue(query, now)
+    == ((old self).is_failed_or_slow(query, now)
       and (old self).may_retry(query, now + delay)
       and not @answers.has(query))
   claim if result {
@@ -170,7 +170,7 @@ pub fn Ledger.retry(edit self, query: Query, now: Duration, delay: Delay = 0s) -
   claim @only_adds_to(old self)
 
   first = @first_calls.get(query) else return false
-  if @answers.has(query) or @second_calls.has(query) or not @is_due(@calls[first], now) {
+  if @answers.has(query) or @second_calls.has(query) or not @is_retryable(@calls[first], now) {
     return false
   }
 
@@ -224,10 +224,10 @@ pub fn Ledger.receive(edit self, call_number: Size, reply: Reply, now: Duration)
 pub fn Ledger.give_up(edit self, now: Duration) {
   claim @has_given_up(old self, now) and identical(@calls, old @calls)
 
-  lost = @hopeless(now)
-  for done, query in lost {
+  hopeless = @hopeless_keys(now)
+  for done, query in hopeless {
     invariant every other: Query {
-      if lost[..done].has(other) {
+      if hopeless[..done].has(other) {
         @answers.get(other) is some(:call_failed) and not @in_doubt.has(other)
       } else {
         identical(@answers.get(other), (old @answers).get(other))
@@ -241,9 +241,9 @@ pub fn Ledger.give_up(edit self, now: Duration) {
 }
 
 // The keys that `give_up` would fail.
-pub fn Ledger.hopeless(self, now: Duration) -> List<Query> {
+pub fn Ledger.hopeless_keys(self, now: Duration) -> List<Query> {
   claim every query: Query {
-    result.has(query) == (@is_lost(query, now) and not @answers.has(query))
+    result.has(query) == (@is_hopeless(query, now) and not @answers.has(query))
   }
 
   @in_doubt.keys().filter(query => match @second_calls.get(query) {
@@ -252,27 +252,28 @@ pub fn Ledger.hopeless(self, now: Duration) -> List<Query> {
   })
 }
 
-pub fn Ledger.has_due_call(self, now: Duration) -> Bool {
-  not @policies.is_empty() and @calls.any(record => @is_due(record, now))
+// Whether some first call has failed or is slow, and its service can still be sent a retry.
+pub fn Ledger.has_retryable_call(self, now: Duration) -> Bool {
+  not @policies.is_empty() and @calls.any(record => @is_retryable(record, now))
 }
 
-// When the keys of another open call will be due for a retry.
-pub fn Ledger.next_due(self, now: Duration) -> Duration? {
+// When the keys of another open call will become retryable.
+pub fn Ledger.next_retry_time(self, now: Duration) -> Duration? {
   claim if result is some(time) { time > now }
   claim every time: Duration {
-    if time <= (result else time) { @has_none_due(now, time) }
+    if time <= (result else time) { @has_no_retry_time_between(now, time) }
   }
 
   if @policies.is_empty() { return none }  // This saves reading every call at each wake.
-  @calls.filter_map(record => @due_at(record, now)).filter(time => time > now).min()
+  @calls.filter_map(record => @retry_time(record, now)).filter(time => time > now).min()
 }
 
-fn Ledger.is_due(self, record: CallRecord, now: Duration) -> Bool {
-  @due_at(record, now) is some(time) and time <= now
+fn Ledger.is_retryable(self, record: CallRecord, now: Duration) -> Bool {
+  @retry_time(record, now) is some(time) and time <= now
 }
 
-// When the call's keys are due for a retry, or none if they can't have one.
-fn Ledger.due_at(self, record: CallRecord, now: Duration) -> Duration? {
+// When the call's keys become retryable, or none if they can't have a retry.
+fn Ledger.retry_time(self, record: CallRecord, now: Duration) -> Duration? {
   if record.retry_of is not none or record.outcome is :answered(_) { return none }
   policy = try @usable_policy(record.call.service, now)
   if record.outcome is :failed(_) { now } else { record.sent_at + policy.after }
@@ -314,7 +315,7 @@ spec fn Ledger.may_retry(self, query: Query, now: Duration) -> Bool {
 }
 
 // The key's first call has failed, or has been open for too long.
-pub spec fn Ledger.is_overdue(self, query: Query, now: Duration) -> Bool {
+pub spec fn Ledger.is_failed_or_slow(self, query: Query, now: Duration) -> Bool {
   @policies.get(query.service) is some(policy) and any record in @calls {
     record.call.asks(query) and record.retry_of is none and match record.outcome {
       :failed(_) => true
@@ -325,15 +326,15 @@ pub spec fn Ledger.is_overdue(self, query: Query, now: Duration) -> Bool {
 }
 
 // All of the key's calls have failed, and no other can be sent.
-pub spec fn Ledger.is_lost(self, query: Query, now: Duration) -> Bool {
+pub spec fn Ledger.is_hopeless(self, query: Query, now: Duration) -> Bool {
   @has_only_failures(query) and not @may_retry(query, now)
 }
 
-// The only new answers are failures, and they're for just the keys that were lost.
+// The only new answers are failures, and they're for just the keys that were hopeless.
 pub spec fn Ledger.has_given_up(self, earlier: Ledger, now: Duration) -> Bool {
   every query: Query {
     earlier.answers.has(query)
-      or if earlier.is_lost(query, now) {
+      or if earlier.is_hopeless(query, now) {
         @answers.get(query) is some(:call_failed)
       } else {
         not @answers.has(query)
@@ -341,8 +342,8 @@ pub spec fn Ledger.has_given_up(self, earlier: Ledger, now: Duration) -> Bool {
   }
 }
 
-// No open call that could be retried becomes late between these two times.
-pub spec fn Ledger.has_none_due(self, now: Duration, until: Duration) -> Bool {
+// No open call that could be retried becomes slow between these two times.
+pub spec fn Ledger.has_no_retry_time_between(self, now: Duration, until: Duration) -> Bool {
   every record in @calls {
     if record.outcome is :unanswered
         and record.retry_of is none

@@ -1,6 +1,6 @@
 import ./samples { found, order, shop }
 
-// The shops a and b were asked for together at 5 ms, and are due for a retry at 65 ms.
+// The shops a and b were asked for together at 5 ms, and become retryable at 65 ms.
 fn new_ledger(max_calls: Size = 10) -> Ledger {
   var ledger = Ledger(Map.of_pairs([("shops", RetryPolicy { after: 60ms, max_calls })]), 400ms)
   ledger.send(Call { service: "shops", keys: ["a", "b"] }, 5ms)
@@ -18,14 +18,14 @@ fn named(name: Str) -> Reply {
 
 test "a late key is retried once, in a call of its own" {
   var ledger = new_ledger()
-  expect ledger.next_due(5ms) == 65ms and not ledger.retry(shop("a"), 65ms - 1us)
+  expect ledger.next_retry_time(5ms) == 65ms and not ledger.retry(shop("a"), 65ms - 1us)
   expect ledger.retry(shop("a"), 65ms) and not ledger.retry(shop("a"), 200ms)
   expect ledger.calls[1..]
     == [CallRecord { call: Call { service: "shops", keys: ["a"] }, sent_at: 65ms, retry_of: 0 }]
-  expect ledger.next_due(65ms) is none
+  expect ledger.next_retry_time(65ms) is none
 }
 
-test "a failed key is due at once, and waits for a retry until the deadline" {
+test "a failed key is retryable at once, and waits for a retry until the deadline" {
   var ledger = new_ledger()
   ledger.receive(0, :failed, 20ms)
   expect ledger.retry(shop("a"), 20ms)
@@ -46,7 +46,7 @@ test "the last retry fails the keys that didn't get one" {
 test "with no policy or no budget, a key fails with its first call" {
   var ledger = new_ledger(max_calls: 0)
   ledger.send(Call { service: "orders", keys: ["ann"] }, 5ms)
-  expect ledger.next_due(5ms) is none
+  expect ledger.next_retry_time(5ms) is none
 
   (number, query) = each((0, shop("a")), (1, order))
   ledger.receive(number, :failed, 20ms)

@@ -241,17 +241,17 @@ fn World.possible_replies(self, output: Output, now_ms: Int) -> List<Replies> {
   possible
 }
 
-// A retry is for one key of an earlier call, which was due for it, had no answer and could have
+// A retry is for one key of an earlier call, which was retryable, had no answer and could have
 // one.
 fn World.check_retry(self, retry: CallLine, place: Int, earlier: [CallLine]) {
   first = earlier[place - 1]
   [query] = queries_in(retry) else panic("a retry has one key")
   expect first.retry_of is none and queries_in(first).has(query)
-  expect @is_due(first, retry.sent_ms) and @may_retry(query, first, earlier, retry.sent_ms)
+  expect @is_retryable(first, retry.sent_ms) and @may_retry(query, first, earlier, retry.sent_ms)
   expect not has_ended(first, :answered, retry.sent_ms - 1)
 }
 
-fn World.is_due(self, first: CallLine, now_ms: Int) -> Bool {
+fn World.is_retryable(self, first: CallLine, now_ms: Int) -> Bool {
   retry = @service_of(first).retry else return false
   has_ended(first, :failed, now_ms) or now_ms >= first.sent_ms + retry.after_ms
 }
@@ -345,11 +345,11 @@ fn card_line(output: Output, position: Int, rank: Int) -> CardLine {
 // A call ends as its service says, and asks only for what a card that has started is waiting for.
 fn World.check_call(self, output: Output, call: CallLine) {
   (latency_ms, outcome) = @fate_of(call)
-  due_ms = call.sent_ms + latency_ms
+  arrival_ms = call.sent_ms + latency_ms
   if call.outcome is :abandoned {
-    expect due_ms >= finished_ms(output)
+    expect arrival_ms >= finished_ms(output)
   } else {
-    expect call.ended_ms == due_ms and call.outcome == outcome
+    expect call.ended_ms == arrival_ms and call.outcome == outcome
   }
 
   var wanted = Set<Text>()
@@ -378,7 +378,7 @@ fn World.check_start(self, output: Output, position: Int, rank: Int) {
 
   if line.verdict is not :out_of_time | :chosen { return }
 
-  // Once it's due to start, each of its lookups is sent within a window of its key being known.
+  // Once it has its turn, each of its lookups is sent within a window of its key being known.
   first_ms = if rank == 0 { 0 } else { min(start_by_ms, line.started_ms else start_by_ms) }
   moments = output.calls.filter_map(call => call.ended_ms).filter(ms => ms > first_ms) + [first_ms]
   for known_ms in moments {
@@ -467,13 +467,13 @@ fn World.next_retry(self, edit sent: List<Pick>, calls: [CallLine], now_ms: Int)
   replies = @catch_up(edit sent, calls, now_ms)
   for query in @needed(sent, replies, now_ms) {
     first = calls.first_where(call => queries_in(call).has(query)) else continue
-    if @is_due(first, now_ms) and @may_retry(query, first, calls, now_ms) { return query }
+    if @is_retryable(first, now_ms) and @may_retry(query, first, calls, now_ms) { return query }
   }
 
   none
 }
 
-// Just the right keys are retried, in order, each as soon as it's due and needed.
+// Just the right keys are retried, in order, each as soon as it's retryable and needed.
 fn check_every_retry(world: World) {
   output = world.assemble_in_turns()
   world.check(output)
@@ -549,8 +549,8 @@ fn check_with_pause(world: World, pause: Pause) {
   world.check_replies_in_time(simulate(only: [], () => world.assemble(pause)))
 }
 
-// However late the program runs, a reply that the trace shows was due in time is used, and an
-// answer that was due by `after_ms` causes no retry.
+// However late the program runs, a reply that the trace shows arrived in time is used, and an
+// answer that arrived by `after_ms` causes no retry.
 fn World.check_replies_in_time(self, output: Output) {
   @check(output)
 

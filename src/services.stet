@@ -8,7 +8,7 @@ import ./lookups { Record }
 // Whether a call is the first or the second to hold its keys. No call mixes the two.
 pub type Attempt = first | second
 
-// Neither operation waits, so a reply is there when it's due however late the caller runs.
+// Neither operation waits, so a reply arrives on time however late the caller runs.
 pub port Services {
   // Makes a call, and says how long it will take.
   send(call: Call, attempt: Attempt) -> Duration

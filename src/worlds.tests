@@ -221,8 +221,8 @@ pub fn World.assemble_in_turns(self) -> Output {
   var wake_at: Duration? = 0s, replies = List<(Int, Reply)>()
   for now_ms in 0..=deadline_ms {
     now = Duration.from_ms(now_ms)
-    for number, (due_ms, reply) in replies {
-      if due_ms != now_ms { continue }
+    for number, (arrival_ms, reply) in replies {
+      if arrival_ms != now_ms { continue }
       assembly.receive(number, reply, now)
       wake_at = now
     }

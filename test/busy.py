@@ -1,6 +1,6 @@
 #!/usr/bin/env python3
 # Makes 5,000 calls at once, which keeps the program busy for much of the time that they have.
-# However long that takes, a slot falls back only if the trace shows that its answer was due too
+# However long that takes, a slot falls back only if the trace shows that its answer arrived too
 # late.
 from harness import records, run, slot
 

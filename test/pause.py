@@ -1,6 +1,6 @@
 #!/usr/bin/env python3
 # Stops the built program while 50 calls are open, and resumes it after a deadline. Every answer
-# was due in time, so every first choice has to win. This tries the real scheduler, whose order of
+# arrives in time, so every first choice has to win. This tries the real scheduler, whose order of
 # waking tasks a simulation doesn't show.
 import signal
 import time
