@@ -138,7 +138,7 @@ pub fn Assembly.advance(
   }
 
   delay = @send_first_calls(plan, now, time_since_now)
-  if not send_retries(edit @ledger, needed, now, delay) { return now }
+  if send_retries(edit @ledger, needed, now, delay) is :must_decide_again { return now }
 
   var wake_at = @screen.cutoffs().filter(time => time > now).min()
     else panic("the screen is finished once the layout's deadline has come")
@@ -187,9 +187,12 @@ fn Assembly.send_first_calls(
   delay
 }
 
-// Retries those of the needed keys that are retryable. Returns false if it stopped because some
-// keys have become hopeless, since that changes which cards are worth a retry.
-fn send_retries(edit ledger: Ledger, needed: [Query], now: Duration, delay: Delay) -> Bool {
+// A service's last retry can leave other keys hopeless, which changes the cards that are worth a
+// retry. The round then stops early.
+type RetryRound = complete | must_decide_again
+
+// Retries those of the needed keys that are retryable, in order.
+fn send_retries(edit ledger: Ledger, needed: [Query], now: Duration, delay: Delay) -> RetryRound {
   claim ledger.follows(old ledger) and ledger.only_adds_to(old ledger)
   claim every number in (old ledger).calls.size..ledger.calls.size {
     ledger.calls[number].retry_of is not none and every query: Query {
@@ -199,8 +202,8 @@ fn send_retries(edit ledger: Ledger, needed: [Query], now: Duration, delay: Dela
 
   claim every query: Query { ledger.has_asked(query) == (old ledger).has_asked(query) }
   claim has_timely_retries(ledger, (old ledger).calls.size, now)
-  claim result or ledger.calls.size > (old ledger).calls.size
-  claim if result {
+  claim if result is :must_decide_again { ledger.calls.size > (old ledger).calls.size }
+  claim if result is :complete {
     every query: Query {
       if ledger.is_hopeless(query, now) {
         ledger.answers.has(query) or (old ledger).is_hopeless(query, now)
@@ -211,10 +214,10 @@ fn send_retries(edit ledger: Ledger, needed: [Query], now: Duration, delay: Dela
   for query in needed {
     if not ledger.retry(query, now, delay) { continue }
     was_last = ledger.usable_policy(query.service, now) is none
-    if was_last and not ledger.hopeless_keys(now).is_empty() { return false }
+    if was_last and not ledger.hopeless_keys(now).is_empty() { return :must_decide_again }
   }
 
-  true
+  :complete
 }
 
 pub fn Assembly.receive(edit self, call_number: Size, reply: Reply, now: Duration) {

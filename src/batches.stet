@@ -61,7 +61,8 @@ pub fn Batcher.add(edit self, query: Query, now: Duration, slot_deadline: Durati
   if not batch.keys.has(query.key) { return none }  // It has been sent.
 
   batch.due = min(batch.due, due)
-  if batch.keys.size < try @limits.get(query.service) { return none }
+  is_full = @limits.get(query.service) is some(limit) and batch.keys.size >= limit
+  if not is_full { return none }
 
   full = @open.swap_remove(query.service) else panic("the batch was just added to")
   Call { service: query.service, keys: full.keys.keys() }
