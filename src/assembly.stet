@@ -3,7 +3,7 @@
 import ./batches { BatchLimit, Batcher, Call }
 import ./fallbacks { CardId, Plan }
 import ./layout { Layout }
-import ./ledger { Delay, Ledger, Reply }
+import ./ledger { Ledger, Reply }
 import ./lookups { Query }
 import ./retries
 import ./screen { Screen, begins_with }
@@ -48,12 +48,8 @@ pub fn Assembly.new(take layout: Layout, take limits: Map<Text, BatchLimit>) -> 
 // Returns when to advance again if no reply comes first, or none once the screen is finished. That
 // time is `now` if a service's last retry has just left other keys without hope.
 //
-// Deciding takes time, so once the calls are ready to leave, it asks `time_since_now`.
-pub fn Assembly.advance(
-  edit self,
-  now: Duration,
-  time_since_now: fn() -> Delay = no_delay,
-) -> Duration? {
+// Deciding takes time, so once the calls are ready to leave, it reads their `sent_at` from `clock`.
+pub fn Assembly.advance(edit self, now: Duration, clock: fn() -> Duration) -> Duration? {
   // Nobody waits past the deadline.
   claim (result is none) == @screen.is_finished()
   claim if result is some(wake_at) {
@@ -137,8 +133,8 @@ pub fn Assembly.advance(
     []
   }
 
-  delay = @send_first_calls(plan, now, time_since_now)
-  if send_retries(edit @ledger, needed, now, delay) is :must_decide_again { return now }
+  sent_at = @send_first_calls(plan, now, clock)
+  if send_retries(edit @ledger, needed, now, sent_at) is :must_decide_again { return now }
 
   var wake_at = @screen.cutoffs().filter(time => time > now).min()
     else panic("the screen is finished once the layout's deadline has come")
@@ -148,16 +144,15 @@ pub fn Assembly.advance(
   wake_at
 }
 
-pub fn no_delay() -> Delay { 0s }
-
 // Batches the lookups that the plan wants, and sends the batches that are full or due. They leave
-// together, and it returns how long after `now` that is.
+// together, and it returns when that is.
 fn Assembly.send_first_calls(
   edit self,
   plan: Plan,
   now: Duration,
-  time_since_now: fn() -> Delay,
-) -> Delay {
+  clock: fn() -> Duration,
+) -> Duration {
+  claim result >= now
   claim @ledger.has_sent_from(old @ledger.calls.size, now)
   claim identical(@screen, old @screen) and @ledger.adds_first_calls_to(old @ledger)
   claim are_in_time(@batcher, plan.wanted, @screen.layout, now)
@@ -182,9 +177,10 @@ fn Assembly.send_first_calls(
 
   ready.append(@batcher.take_due(now))
 
-  delay = time_since_now()
-  @ledger.send_all(ready, now + delay)
-  delay
+  sent_at = clock()
+  if sent_at < now { panic("the clock never goes back") }
+  @ledger.send_all(ready, sent_at)
+  sent_at
 }
 
 // A service's last retry can leave other keys hopeless, which changes the cards that are worth a
@@ -192,7 +188,13 @@ fn Assembly.send_first_calls(
 type RetryRound = complete | must_decide_again
 
 // Retries those of the needed keys that are retryable, in order.
-fn send_retries(edit ledger: Ledger, needed: [Query], now: Duration, delay: Delay) -> RetryRound {
+fn send_retries(
+  edit ledger: Ledger,
+  needed: [Query],
+  now: Duration,
+  sent_at: Duration,
+) -> RetryRound {
+  require now <= sent_at
   claim ledger.follows(old ledger) and ledger.only_adds_to(old ledger)
   claim every number in (old ledger).calls.size..ledger.calls.size {
     ledger.calls[number].retry_of is not none and every query: Query {
@@ -212,7 +214,7 @@ fn send_retries(edit ledger: Ledger, needed: [Query], now: Duration, delay: Dela
   }
 
   for query in needed {
-    if not ledger.retry(query, now, delay) { continue }
+    if not ledger.retry(query, now, sent_at) { continue }
     was_last = ledger.usable_policy(query.service, now) is none
     if was_last and not ledger.hopeless_keys(now).is_empty() { return :must_decide_again }
   }

@@ -9,12 +9,9 @@ pub type Reply = answered(Map<Text, Record>) | failed
 
 pub type Outcome = answered(Duration) | failed(Duration) | unanswered
 
-// How long a call takes to leave, from the time that it was decided by.
-pub type Delay = Duration where it >= 0s
-
 pub data CallRecord {
   call: Call,
-  sent_at: Duration,
+  sent_at: Duration,  // When it left, which may be some time after it was decided on.
   outcome: Outcome = :unanswered,
   retry_of: Size? = none,  // For a retry, the number of its key's first call.
 }
@@ -100,9 +97,9 @@ pub fn Ledger.new(take policies: Map<Text, RetryPolicy>, deadline: Duration) -> 
 }
 
 // Records a first call.
-pub fn Ledger.send(edit self, take call: Call, now: Duration) {
+pub fn Ledger.send(edit self, take call: Call, sent_at: Duration) {
   proved require every query: Query { not (call.asks(query) and @has_asked(query)) }
-  claim @calls == old @calls + [CallRecord { call: old call, sent_at: now }]
+  claim @calls == old @calls + [CallRecord { call: old call, sent_at }]
   claim identical(@answers, old @answers)
   claim every query: Query {
     @has_asked(query) == ((old self).has_asked(query) or (old call).asks(query))
@@ -122,18 +119,18 @@ pub fn Ledger.send(edit self, take call: Call, now: Duration) {
     }
   }
 
-  @calls.push(CallRecord { call, sent_at: now })
+  @calls.push(CallRecord { call, sent_at })
 }
 
 // Records first calls that leave together.
-pub fn Ledger.send_all(edit self, calls: [Call], now: Duration) {
+pub fn Ledger.send_all(edit self, calls: [Call], sent_at: Duration) {
   proved require batches.are_disjoint(calls) and every call in calls {
     every query: Query { not (call.asks(query) and @has_asked(query)) }
   }
 
   claim @adds_first_calls_to(old self) and @calls.size == old @calls.size + calls.size
   claim every number in old @calls.size..@calls.size {
-    @calls[number].call == calls[number - old @calls.size] and @calls[number].sent_at == now
+    @calls[number].call == calls[number - old @calls.size] and @calls[number].sent_at == sent_at
   }
 
   claim every query: Query {
@@ -146,23 +143,24 @@ pub fn Ledger.send_all(edit self, calls: [Call], now: Duration) {
         == ((old self).has_asked(query) or any earlier in 0..done { calls[earlier].asks(query) })
     }
 
-    @send(call, now)
+    @send(call, sent_at)
   }
 }
 
-// Records a second call for the key, if it's retryable and may have one. The call leaves `delay`
-// after now, which has to be before the deadline too. Returns whether it did.
-pub fn Ledger.retry(edit self, query: Query, now: Duration, delay: Delay = 0s) -> Bool {
+// Records a second call for the key, if it's retryable at `now` and may still have a retry at
+// `sent_at`. Returns whether it did.
+pub fn Ledger.retry(edit self, query: Query, now: Duration, sent_at: Duration) -> Bool {
+  require now <= sent_at
   claim result
     == ((old self).is_failed_or_slow(query, now)
-      and (old self).may_retry(query, now + delay)
+      and (old self).may_retry(query, sent_at)
       and not @answers.has(query))
   claim if result {
     @calls.size == old @calls.size + 1
       and @calls.last() is some(record)
       and record.call.asks(query)
       and record.retry_of is not none
-      and record.sent_at == now + delay
+      and record.sent_at == sent_at
   } else {
     identical(self, old self)
   }
@@ -174,7 +172,6 @@ pub fn Ledger.retry(edit self, query: Query, now: Duration, delay: Delay = 0s) -
     return false
   }
 
-  sent_at = now + delay
   if sent_at >= @deadline { return false }
 
   @second_calls[query] = @calls.size

@@ -12,14 +12,16 @@ fn Ledger.answer_at(edit self, query: Query, now: Duration) -> Answer? {
   @answers.get(query)
 }
 
+fn Ledger.retry_at(edit self, query: Query, now: Duration) -> Bool { @retry(query, now, now) }
+
 fn named(name: Str) -> Reply {
   :answered(Map.of_pairs([("a", Map.of_pairs([("name", Text(name))]))]))
 }
 
 test "a late key is retried once, in a call of its own" {
   var ledger = new_ledger()
-  expect ledger.next_retry_time(5ms) == 65ms and not ledger.retry(shop("a"), 65ms - 1us)
-  expect ledger.retry(shop("a"), 65ms) and not ledger.retry(shop("a"), 200ms)
+  expect ledger.next_retry_time(5ms) == 65ms and not ledger.retry_at(shop("a"), 65ms - 1us)
+  expect ledger.retry_at(shop("a"), 65ms) and not ledger.retry_at(shop("a"), 200ms)
   expect ledger.calls[1..]
     == [CallRecord { call: Call { service: "shops", keys: ["a"] }, sent_at: 65ms, retry_of: 0 }]
   expect ledger.next_retry_time(65ms) is none
@@ -28,9 +30,9 @@ test "a late key is retried once, in a call of its own" {
 test "a failed key is retryable at once, and waits for a retry until the deadline" {
   var ledger = new_ledger()
   ledger.receive(0, :failed, 20ms)
-  expect ledger.retry(shop("a"), 20ms)
+  expect ledger.retry_at(shop("a"), 20ms)
   expect ledger.answer_at(shop("b"), 400ms - 1us) is none
-  expect not ledger.retry(shop("b"), 400ms)
+  expect not ledger.retry_at(shop("b"), 400ms)
   expect ledger.answer_at(shop("b"), 400ms) == :call_failed
   expect ledger.answer_at(shop("a"), 400ms) is none
 }
@@ -38,7 +40,7 @@ test "a failed key is retryable at once, and waits for a retry until the deadlin
 test "the last retry fails the keys that didn't get one" {
   var ledger = new_ledger(max_calls: 1)
   ledger.receive(0, :failed, 20ms)
-  expect ledger.retry(shop("a"), 20ms) and not ledger.retry(shop("b"), 20ms)
+  expect ledger.retry_at(shop("a"), 20ms) and not ledger.retry_at(shop("b"), 20ms)
   expect ledger.answer_at(shop("b"), 20ms) == :call_failed
   expect ledger.answer_at(shop("a"), 20ms) is none
 }
@@ -50,12 +52,12 @@ test "with no policy or no budget, a key fails with its first call" {
 
   (number, query) = each((0, shop("a")), (1, order))
   ledger.receive(number, :failed, 20ms)
-  expect not ledger.retry(query, 20ms) and ledger.answer_at(query, 20ms) == :call_failed
+  expect not ledger.retry_at(query, 20ms) and ledger.answer_at(query, 20ms) == :call_failed
 }
 
 test "a key fails only when both of its calls have" {
   var ledger = new_ledger()
-  expect ledger.retry(shop("a"), 65ms)
+  expect ledger.retry_at(shop("a"), 65ms)
   (sooner, later) = each((0, 1), (1, 0))
   ledger.receive(sooner, :failed, 70ms)
   expect ledger.answer_at(shop("a"), 70ms) is none
@@ -68,7 +70,7 @@ test "a key fails only when both of its calls have" {
 
 test "the first answer stands, even if it's that there's no record" {
   var ledger = new_ledger()
-  expect ledger.retry(shop("a"), 65ms)
+  expect ledger.retry_at(shop("a"), 65ms)
   (sooner, later) = each((0, 1), (1, 0))
   (reply, answer) =
     each((Reply.answered(Map()), Answer.no_record), (named("Pho"), found([("name", "Pho")])))
@@ -80,5 +82,5 @@ test "the first answer stands, even if it's that there's no record" {
 test "a key that has an answer isn't retried" {
   var ledger = new_ledger()
   ledger.receive(0, named("Pho"), 100ms)
-  expect not ledger.retry(shop(each("a", "b")), 100ms)
+  expect not ledger.retry_at(shop(each("a", "b")), 100ms)
 }

@@ -1,5 +1,5 @@
 import ./layout { RetryPolicy }
-import ./samples { assemble_without_replies, layout_of, plain_card, shop_card }
+import ./samples { advance_at, assemble_without_replies, layout_of, plain_card, shop_card }
 
 // The shops a and b are the same merchant, c has no name, d doesn't exist, and orders never
 // answers.
@@ -10,7 +10,7 @@ fn assemble(slots: List<List<Text>>) -> Assembly {
     Map.of_pairs([("a", m1), ("b", m1), ("c", Map.of_pairs([("id", "m2")]))])
 
   var now = 0ms
-  while assembly.advance(now) is some(wake_at) {
+  while advance_at(edit assembly, now) is some(wake_at) {
     open = assembly.ledger.calls.find_where(record => {
       record.call.service == "shops" and record.outcome is :unanswered
     })
@@ -84,7 +84,7 @@ test "a reason names the slot that has the merchant, or the card that won" {
 test "a service isn't blamed for a lookup that was never sent" {
   layout = layout_of([[shop_card("a"), plain_card]], deadlines_ms: [0])
   var assembly = Assembly(Layout { ..layout, deadline: 0ms, optional_by: 0ms }, Map())
-  _ = assembly.advance(0ms)
+  _ = advance_at(edit assembly, 0ms)
   expect explanations(assembly)[0]
     == "s0 a out_of_time: no merchant: shops/a wasn't asked for in time"
 }

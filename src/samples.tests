@@ -38,10 +38,15 @@ pub fn layout_of(slots: List<List<Text>>, deadlines_ms: List<Int> = []) -> Layou
   layout.read(source, Set.of(["orders", "shops", "ratings"]))
 }
 
+// Advances the assembly as if deciding took no time.
+pub fn advance_at(edit assembly: Assembly, now: Duration) -> Duration? {
+  assembly.advance(now, () => now)
+}
+
 // The finished assembly of this layout, if no call ever gets a reply.
 pub fn assemble_without_replies(layout: Layout) -> Assembly {
   var assembly = Assembly(layout, Map()), now = 0ms
-  while assembly.advance(now) is some(wake_at) { now = wake_at }
+  while advance_at(edit assembly, now) is some(wake_at) { now = wake_at }
   assembly
 }
 

@@ -126,7 +126,7 @@ fn step(
 
   first_slot = assembly.screen.sent.size
   first_call = assembly.ledger.calls.size
-  wake_at = assembly.advance(now, () => Clock.monotonic() - start - now)
+  wake_at = assembly.advance(now, () => Clock.monotonic() - start)
 
   for number in first_call..assembly.ledger.calls.size {
     record = assembly.ledger.calls[number]

@@ -7,6 +7,7 @@ import ./layout
 import ./ledger { Reply }
 import ./report { CallOutcome, CardLine, DoneLine }
 import ./runs { Pause, Run, Stall, StallingClock, Time, deadline_ms, run_worker }
+import ./samples { advance_at }
 import ./services
 import ./timed_lines { CallLine, Line, SlotLine }
 
@@ -227,7 +228,7 @@ pub fn World.assemble_in_turns(self) -> Output {
       wake_at = now
     }
 
-    while wake_at is some(time) and time <= now { wake_at = assembly.advance(now) }
+    while wake_at is some(time) and time <= now { wake_at = advance_at(edit assembly, now) }
     if wake_at is none { break }
 
     for record in assembly.ledger.calls[replies.size..] {
