@@ -30,71 +30,94 @@ pub fn run<E>(take assembly: Assembly, times: Times, write: fn(Str) fails E) {
   }
 }
 
+type Worker {
+  assembly: Assembly,
+  expected: List<ExpectedReply> = [],  // The replies that are on their way, oldest call first.
+  start: MonotonicTime,
+  times: Times,
+}
+
+data ExpectedReply { call_number: Size, arrives_at: Duration }
+
 // The calls that are still open when the screen is finished are abandoned.
 fn coordinate(take assembly: Assembly, times: Times) {
   require assembly.ledger.calls.is_empty()
 
-  start = Clock.monotonic()
-  var now = 0s, due_times = List<Duration>()  // When each call's reply is due, by its number.
-  while step(edit assembly, edit due_times, start, now, times) is some(wake_at) {
-    next_reply = next_reply_time(assembly.ledger.calls, due_times) else wake_at
-
-    // `tasks.sleep` may be 1 ms late, which could be all the time that a hurried batch has left.
-    _ = Timer.sleep(max(start + min(wake_at, next_reply) - Clock.monotonic(), 0s))
+  var worker = Worker { assembly, start: Clock.monotonic(), times }, now = 0s
+  while worker.step(now) is some(wake_at) {
+    worker.wait_for_reply_or(wake_at)
     if tasks.is_canceled() { return }  // The output was lost, and `run` fails with the reason.
-
-    // If a slot ran out of time before its calls could leave, it's settled as of when they left, so
-    // that the trace doesn't blame their services.
-    left_at = assembly.ledger.calls.last()?.sent_at else now
-    now = if left_at > now and left_at >= wake_at { left_at } else { Clock.monotonic() - start }
+    now = worker.next_step_time(wake_at)
   }
 
-  enqueue(report.closing_trace(assembly, times).map(line => line.printed()).join(""))
+  enqueue(report.closing_trace(worker.assembly, times).map(line => line.printed()).join(""))
 }
 
-fn next_reply_time(calls: [CallRecord], due_times: [Duration]) -> Duration? {
-  var earliest: Duration? = none
-  for number, due in due_times {
-    if calls[number].outcome is :unanswered { earliest = min(earliest else due, due) }
+fn Worker.wait_for_reply_or(self, wake_at: Duration) {
+  next_reply = @expected.min_by(reply => reply.arrives_at)?.arrives_at else wake_at
+
+  // `tasks.sleep` may be 1 ms late, which could be all the time that a hurried batch has left.
+  _ = Timer.sleep(max(min(wake_at, next_reply) - time_since(@start), 0s))
+}
+
+// A step goes by the clock, unless the assembly had already missed `wake_at` when its last calls
+// left. Then it first catches up as of that moment, so that a wait which ended before those calls
+// left isn't blamed on their services.
+fn Worker.next_step_time(self, wake_at: Duration) -> Duration {
+  match @assembly.ledger.calls.last() {
+    some(latest) if latest.sent_at >= wake_at => latest.sent_at
+    else => time_since(@start)
   }
-
-  earliest
 }
 
-// Passes on the replies that are due, advances the assembly, and sends its new calls and slots.
-fn step(
-  edit assembly: Assembly,
-  edit due_times: List<Duration>,
-  start: MonotonicTime,
-  now: Duration,
-  times: Times,
-) -> Duration? {
-  proved require due_times.size == assembly.ledger.calls.size
-  claim due_times.size == assembly.ledger.calls.size
+fn time_since(start: MonotonicTime) -> Duration { Clock.monotonic() - start }
 
-  // Nothing is decided without the replies that are due.
+// Brings the screen up to this time, and returns when the assembly wants its next step.
+fn Worker.step(edit self, now: Duration) -> Duration? {
+  proved require are_expected(@assembly.ledger.calls, @expected)
+  claim are_expected(@assembly.ledger.calls, @expected)
+  claim @start == old @start and @times == old @times
+
+  spec first_slot = (old self).assembly.screen.sent.size
+  spec first_call = (old self).assembly.ledger.calls.size
+
+  // Nothing is decided without the replies that have arrived.
   claim before Assembly.advance(current, _, _) {
-    has_replies_due(current.ledger.calls, old due_times, now)
+    has_replies_by(current.ledger.calls, old @expected, now)
   }
 
   // The assembly is told the time that was given, and says when to wake.
   claim before Assembly.advance(_, time, _) { time == now }
   claim last Assembly.advance returned time and time == result
 
-  // Each new slot and each new call is handed on once, in order.
-  claim before report.slot_line(slot, _, _) {
-    (old assembly).screen.layout.slots.get(
-      (old assembly).screen.sent.size + report.slot_line.calls.size
-    ) == slot
+  // Each new call is made once, in order, with its own service and keys.
+  claim Services.send.calls.size == @assembly.ledger.calls.size - first_call
+  claim every count, sent in Services.send.calls {
+    @assembly.ledger.calls.get(first_call + count) is some(record)
+      and sent.args.call == record.call
+      and (record.retry_of is none) == (sent.args.attempt is :first)
   }
 
-  claim enqueue.calls.size == assembly.screen.sent.size - (old assembly).screen.sent.size
-  claim Services.send.calls.size == assembly.ledger.calls.size - (old assembly).ledger.calls.size
+  // A reply arrives as long after its call's `sent_ms` as its service said, and that never changes.
+  claim every reply in old @expected { reply.arrives_at <= now or @expected.has(reply) }
+  claim every count, sent in Services.send.calls {
+    @assembly.ledger.calls.get(first_call + count) is some(record)
+      and sent.result is some(latency)
+      and any reply in @expected {
+        reply.call_number == first_call + count
+          and reply.arrives_at == Duration.from_ms(record.sent_at.ms()) + latency
+      }
+  }
 
-  // What's handed on is that slot's own line, and that call's own service and keys.
-  claim every report.slot_line(slot, choice, line_times) returned _ {
-    line_times == times and any position, sent in assembly.screen.sent {
-      assembly.screen.layout.slots.get(position) == slot and identical(sent, choice)
+  // Each new slot is printed once, in order, and what's printed is that slot's own line.
+  claim enqueue.calls.size == @assembly.screen.sent.size - first_slot
+  claim before report.slot_line(slot, _, _) {
+    (old self).assembly.screen.layout.slots.get(first_slot + report.slot_line.calls.size) == slot
+  }
+
+  claim every report.slot_line(slot, choice, times) returned _ {
+    times == old @times and any position, sent in @assembly.screen.sent {
+      @assembly.screen.layout.slots.get(position) == slot and identical(sent, choice)
     }
   }
 
@@ -106,57 +129,56 @@ fn step(
     last report.Line.printed returned printed and text == printed
   }
 
-  claim every count, sent in Services.send.calls {
-    number = (old assembly).ledger.calls.size + count
-    assembly.ledger.calls.get(number) is some(record)
-      and sent.args.call == record.call
-      and (record.retry_of is none) == (sent.args.attempt is :first)
-  }
+  @receive_replies(now)
 
-  // A reply is due as long after its call's `sent_ms` as its service said, and that never changes.
-  claim every number, due in old due_times { due_times.get(number) == due }
-  claim every count, sent in Services.send.calls {
-    number = (old assembly).ledger.calls.size + count
-    assembly.ledger.calls.get(number) is some(record)
-      and sent.result is some(latency)
-      and due_times.get(number) == Duration.from_ms(record.sent_at.ms()) + latency
-  }
-
-  receive_due(edit assembly, due_times, now)
-
-  first_slot = assembly.screen.sent.size
-  first_call = assembly.ledger.calls.size
-  wake_at = assembly.advance(now, () => Clock.monotonic() - start)
-
-  for number in first_call..assembly.ledger.calls.size {
-    record = assembly.ledger.calls[number]
-    latency = Services.send(record.call, attempt_of(record))
-
-    // A call's time counts from its `sent_ms`, so it's due just when the trace shows.
-    due_times.push(Duration.from_ms(record.sent_at.ms()) + latency)
-  }
-
-  screen = assembly.screen
-  for position in first_slot..screen.sent.size {
-    enqueue(report.slot_line(screen.layout.slots[position], screen.sent[position], times).printed())
-  }
-
+  slots_before = @assembly.screen.sent.size
+  calls_before = @assembly.ledger.calls.size
+  wake_at = @assembly.advance(now, () => time_since(@start))
+  @send_calls(from: calls_before)
+  @print_slots(from: slots_before)
   wake_at
 }
 
-fn receive_due(edit assembly: Assembly, due_times: [Duration], now: Duration) {
-  for number, due in due_times {
-    record = assembly.ledger.calls[number]
-    if due <= now and record.outcome is :unanswered {
-      reply = Services.reply(record.call, attempt_of(record))
-      assembly.receive(number, reply, now)
+fn Worker.receive_replies(edit self, now: Duration) {
+  proved require are_expected(@assembly.ledger.calls, @expected)
+  claim are_expected(@assembly.ledger.calls, @expected)
+
+  for done, expected in @expected {
+    invariant are_expected(@assembly.ledger.calls, @expected)
+    invariant every earlier in @expected[..done] {
+      earlier.arrives_at > now
+        or @assembly.ledger.calls[earlier.call_number].outcome is not :unanswered
     }
+
+    if expected.arrives_at > now { continue }
+    record = @assembly.ledger.calls[expected.call_number]
+    reply = Services.reply(record.call, attempt_of(record))
+    @assembly.receive(expected.call_number, reply, now)
+  }
+
+  @expected.retain(expected => expected.arrives_at > now)
+}
+
+fn Worker.send_calls(edit self, from: Size) {
+  proved require from <= @assembly.ledger.calls.size
+    and are_expected(@assembly.ledger.calls[..from], @expected)
+  claim are_expected(@assembly.ledger.calls, @expected)
+
+  for call_number in from..@assembly.ledger.calls.size {
+    record = @assembly.ledger.calls[call_number]
+    latency = Services.send(record.call, attempt_of(record))
+
+    // A call's time counts from its `sent_ms`, so its reply arrives just when the trace shows.
+    arrives_at = Duration.from_ms(record.sent_at.ms()) + latency
+    @expected.push(ExpectedReply { call_number, arrives_at })
   }
 }
 
-spec fn has_replies_due(calls: [CallRecord], due_times: [Duration], now: Duration) -> Bool {
-  every number, record in calls {
-    due_times.get(number) is some(due) and (due > now or record.outcome is not :unanswered)
+fn Worker.print_slots(self, from: Size) {
+  screen = @assembly.screen
+  for position in from..screen.sent.size {
+    line = report.slot_line(screen.layout.slots[position], screen.sent[position], @times)
+    enqueue(line.printed())
   }
 }
 
@@ -167,5 +189,24 @@ fn attempt_of(record: CallRecord) -> Attempt {
 fn enqueue(take text: Text) {
   if not queue.try_put(outbox, text) {
     panic("the queue has room, and is closed after its last item")
+  }
+}
+
+// A reply is expected for every call that's open, and no call has two.
+spec fn are_expected(calls: [CallRecord], expected: [ExpectedReply]) -> Bool {
+  (every number, record in calls {
+    record.outcome is not :unanswered or any reply in expected { reply.call_number == number }
+  })
+    and every j, reply in expected {
+      reply.call_number < calls.size
+        and every i in 0..j { expected[i].call_number < reply.call_number }
+    }
+}
+
+// Every call has ended, unless its reply arrives after this time.
+spec fn has_replies_by(calls: [CallRecord], expected: [ExpectedReply], now: Duration) -> Bool {
+  every number, record in calls {
+    record.outcome is not :unanswered
+      or any reply in expected { reply.call_number == number and reply.arrives_at > now }
   }
 }
