@@ -1,7 +1,7 @@
 // The whole state of one screen's assembly. It's told the time and the replies, and says what to do
 // next, so it never waits itself.
 import ./batches { BatchLimit, Batcher, Call }
-import ./fallbacks { CardId, Plan }
+import ./fallbacks { CardId, Contender, Plan }
 import ./layout { Layout }
 import ./ledger { Ledger, Reply }
 import ./lookups { Query }
@@ -81,7 +81,7 @@ pub fn Assembly.advance(edit self, now: Duration, clock: fn() -> Duration) -> Du
   claim every number in old @ledger.calls.size..@ledger.calls.size {
     record = @ledger.calls[number]
     record.retry_of is none or every query: Query {
-      if record.call.asks(query) { @screen.has_use_for(query, @ledger.answers) }
+      if record.call.asks(query) { retries.has_use_for(@screen, query, @ledger.answers) }
     }
   }
 
@@ -116,7 +116,7 @@ pub fn Assembly.advance(edit self, now: Duration, clock: fn() -> Duration) -> Du
   }
 
   claim if result is not none {
-    are_in_time(@batcher, fallbacks.plan(@screen, @ledger.answers, now).wanted, @screen.layout, now)
+    are_in_time(@batcher, fallbacks.plan(@screen, @ledger.answers, now).active, @screen.layout, now)
   }
 
   // No lookup waits in a batch for more than the window, or for over half of its time.
@@ -138,7 +138,7 @@ pub fn Assembly.advance(edit self, now: Duration, clock: fn() -> Duration) -> Du
 
   var wake_at = @screen.cutoffs().filter(time => time > now).min()
     else panic("the screen is finished once the layout's deadline has come")
-  if plan.next_start is some(time) { wake_at = min(wake_at, time) }
+  if plan.next_turn is some(time) { wake_at = min(wake_at, time) }
   if @batcher.next_due() is some(time) { wake_at = min(wake_at, time) }
   if @ledger.next_retry_time(now) is some(time) { wake_at = min(wake_at, time) }
   wake_at
@@ -155,22 +155,23 @@ fn Assembly.send_first_calls(
   claim result >= now
   claim @ledger.has_sent_from(old @ledger.calls.size, now)
   claim identical(@screen, old @screen) and @ledger.adds_first_calls_to(old @ledger)
-  claim are_in_time(@batcher, plan.wanted, @screen.layout, now)
+  claim are_in_time(@batcher, plan.active, @screen.layout, now)
 
   claim @batcher.has_none_due(now) and @batcher.keeps_time(old @batcher, now)
 
   var ready = List<Call>()
-  for done, (card, queries) in plan.wanted {
+  for done, card in plan.active {
     invariant @batcher.has_released(ready, old @batcher)
-    invariant are_in_time(@batcher, plan.wanted[..done], @screen.layout, now)
+    invariant are_in_time(@batcher, plan.active[..done], @screen.layout, now)
     invariant @batcher.keeps_time(old @batcher, now)
     invariant every query: Query {
       if (old @batcher).has_taken(query) { @batcher.has_taken(query) }
     }
 
-    if not @started.has(card) { @started[card] = now }
-    deadline = @screen.layout.slots[card.slot].deadline
-    for query in queries {
+    if card.unanswered.is_empty() { continue }
+    if not @started.has(card.id) { @started[card.id] = now }
+    deadline = @screen.layout.slots[card.id.slot].deadline
+    for query in card.unanswered {
       if @batcher.add(query, now, deadline) is some(call) { ready.push(call) }
     }
   }
@@ -232,15 +233,11 @@ pub fn Assembly.receive(edit self, call_number: Size, reply: Reply, now: Duratio
   @ledger.receive(call_number, reply, now)
 }
 
-spec fn are_in_time(
-  batcher: Batcher,
-  wanted: [(CardId, List<Query>)],
-  layout: Layout,
-  now: Duration,
-) -> Bool {
-  every (card, queries) in wanted {
-    layout.slots.get(card.slot) is some(slot)
-      and every query in queries { batcher.is_in_time(query, now, slot.deadline) }
+spec fn are_in_time(batcher: Batcher, active: [Contender], layout: Layout, now: Duration) -> Bool {
+  every card in active {
+    every query in card.unanswered {
+      layout.slots.get(card.id.slot) is some(slot) and batcher.is_in_time(query, now, slot.deadline)
+    }
   }
 }
 

@@ -7,17 +7,17 @@ fn plan_for(slots: List<List<Text>>, answers: Answers, now: Duration) -> Plan {
 }
 
 fn Plan.keys(self) -> List<Text> {
-  @wanted.flat_map(((_, queries)) => queries.map(query => query.key))
+  @active.flat_map(contender => contender.unanswered.map(query => query.key))
 }
 
 fn three_shops() -> List<List<Text>> { [[shop_card("a"), shop_card("b"), shop_card("c")]] }
 
 test "more fallbacks start as time shrinks" {
   expect plan_for(three_shops(), Map(), 99ms).keys() == ["a"]
-  expect plan_for(three_shops(), Map(), 99ms).next_start == 100ms
+  expect plan_for(three_shops(), Map(), 99ms).next_turn == 100ms
   expect plan_for(three_shops(), Map(), 100ms).keys() == ["a", "b"]
   expect plan_for(three_shops(), Map(), 200ms).keys() == ["a", "b", "c"]
-  expect plan_for(three_shops(), Map(), 200ms).next_start is none
+  expect plan_for(three_shops(), Map(), 200ms).next_turn is none
 }
 
 test "a card that fails passes its turn to the next" {
@@ -25,11 +25,11 @@ test "a card that fails passes its turn to the next" {
 
   second_failed: Answers = Map.of_pairs([(shop("b"), :no_record)])
   expect plan_for(three_shops(), second_failed, 10ms).keys() == ["a"]
-  expect plan_for(three_shops(), second_failed, 10ms).next_start == 100ms
+  expect plan_for(three_shops(), second_failed, 10ms).next_turn == 100ms
   expect plan_for(three_shops(), second_failed, 100ms).keys() == ["a", "c"]
 }
 
-test "nothing starts below a card that's sure to be available" {
+test "nothing starts below a card that's ready, and whose merchant is safe" {
   expect plan_for(three_shops(), shop_answers([("b", "m1")]), 300ms).keys() == ["a"]
   expect plan_for([[shop_card("a")], [plain_card, shop_card("b")]], Map(), 300ms).keys() == ["a"]
 }

@@ -408,9 +408,9 @@ fn World.hopefuls(self, sent: [Pick], replies: Replies, now_ms: Int) -> List<(In
       inherits_turn = has_turn and is_out
       if is_out { continue }
 
-      var is_sure = facts.required.all((_, fact) => fact is :known(_))
+      var is_safe = facts.required.all((_, fact) => fact is :known(_))
       if facts.required.get("merchant") is some(own) {
-        is_sure = is_sure
+        is_safe = is_safe
           and not merchants.any(
             ((slot, rival)) => slot < position and (rival == own or rival is :awaited(_))
           )
@@ -418,7 +418,7 @@ fn World.hopefuls(self, sent: [Pick], replies: Replies, now_ms: Int) -> List<(In
       }
 
       if has_turn { hopefuls.push((position, facts)) }
-      if is_sure { break }
+      if is_safe { break }
     }
   }
 

@@ -49,7 +49,7 @@ test "an optional field that can't be completed needs nothing" {
   expect needed_keys([[card]], Map.of_pairs([(shop("b"), :no_record)])) == ["c"]
 }
 
-test "a card needs nothing before its turn, or below a card that's sure to be available" {
+test "a card needs nothing before its turn, or below a card that's safe" {
   slots: List<List<Text>> = [[shop_card("a"), shop_card("b"), shop_card("c")]]
   expect needed_keys(slots, now: 100ms) == ["a", "b"]
   expect needed_keys(slots, shop_answers([("b", "m1")]), 200ms) == ["a"]

@@ -223,34 +223,7 @@ pub spec fn Screen.is_waiting_for(self, query: Query, answers: Answers) -> Bool 
   }
 }
 
-// The best remaining card of the slot at this position is ready, and has this merchant.
-pub spec fn Screen.is_sure_of(self, position: Int, merchant: Str, answers: Answers) -> Bool {
-  @layout.slots.get(position) is some(slot) and any rank, card in slot.cards {
-    progress = cards.assess(card, answers)
-    @is_best_left(slot, rank, answers)
-      and progress.state is :ready(_)
-      and progress.merchant == merchant
-  }
-}
-
-// An unsent slot above this position is sure to use up the card's merchant.
-pub spec fn Screen.is_doomed(self, position: Int, card: Card, answers: Answers) -> Bool {
-  cards.assess(card, answers).merchant is some(merchant)
-    and any above in @sent.size..position { @is_sure_of(above, merchant, answers) }
-}
-
-// A card of an unsent slot looks this query up, and is neither out nor doomed.
-pub spec fn Screen.has_use_for(self, query: Query, answers: Answers) -> Bool {
-  any position in @sent.size..@layout.slots.size {
-    any card in @layout.slots[position].cards {
-      lookups.follow(card.lookups, answers).has(:asks(query))
-        and not @is_out(card, answers)
-        and not @is_doomed(position, card, answers)
-    }
-  }
-}
-
-spec fn Screen.is_best_left(self, slot: Slot, rank: Int, answers: Answers) -> Bool {
+pub spec fn Screen.is_best_left(self, slot: Slot, rank: Int, answers: Answers) -> Bool {
   slot.cards.get(rank) is some(card)
     and not @is_out(card, answers)
     and every higher in 0..rank { @is_out(slot.cards[higher], answers) }
