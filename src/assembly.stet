@@ -46,81 +46,48 @@ pub fn Assembly.new(take layout: Layout, take limits: Map<Text, BatchLimit>) -> 
 
 // Adds the slots that are settled to `screen.sent`, and the calls that leave to `ledger.calls`.
 // Returns when to advance again if no reply comes first, or none once the screen is finished. That
-// time is `now` if a service's last retry has just left other keys without hope.
+// time is `now` if a service's last retry has just left other keys hopeless.
 //
 // Deciding takes time, so once the calls are ready to leave, it reads their `sent_at` from `clock`.
 pub fn Assembly.advance(edit self, now: Duration, clock: fn() -> Duration) -> Duration? {
-  // Nobody waits past the deadline.
-  claim (result is none) == @screen.is_finished()
-  claim if result is some(wake_at) {
-    now < @screen.layout.deadline and wake_at <= @screen.layout.deadline
-  }
+  spec first_slot = old @screen.sent.size
+  spec first_call = old @ledger.calls.size
 
-  // No slot holds up the screen past its own deadline, and no slot's deadline is slept through.
-  claim if @screen.layout.slots.get(@screen.sent.size) is some(slot) { now < slot.deadline }
-  claim if result is some(wake_at) {
-    every slot in @screen.layout.slots[@screen.sent.size..] { not (now < slot.deadline < wake_at) }
-  }
-
-  // A key fails just when no call can answer it, and nobody sleeps on one that's hopeless.
-  claim @ledger.has_given_up(old @ledger, now)
-  claim if result is some(wake_at) and wake_at > now {
-    every query: Query {
-      @ledger.answers.has(query) or not @ledger.is_hopeless(query, now)
-    }
-  }
-
-  // No call is recorded as sent before it was decided on.
-  claim @ledger.has_sent_from(old @ledger.calls.size, now)
-
-  // No retry is early, and the time for one isn't slept through.
-  claim has_timely_retries(@ledger, old @ledger.calls.size, now)
-  claim if result is some(wake_at) { @ledger.has_no_retry_time_between(now, wake_at) }
-
-  // No retry is spent only for cards that can't be shown.
-  claim every number in old @ledger.calls.size..@ledger.calls.size {
-    record = @ledger.calls[number]
-    record.retry_of is none or every query: Query {
-      if record.call.asks(query) { retries.has_use_for(@screen, query, @ledger.answers) }
-    }
-  }
-
-  // Each new slot is settled fairly, by the answers so far and the time that was given, and the
-  // next one is held back only for a card that may still get its data.
-  claim every position in old @screen.sent.size..@screen.sent.size {
+  // A lower choice wins only when every higher one has failed, been ruled out or run out of time.
+  claim every position in first_slot..@screen.sent.size {
     @screen.is_fair_at(position, @ledger.answers, now)
   }
 
-  claim if @screen.layout.slots.get(@screen.sent.size) is some(slot) {
-    @screen.must_wait(slot, @ledger.answers, now)
-  }
+  // A slot waits only for its cards' data, and never past its own deadline or the layout's.
+  claim (result is none) == @screen.is_finished()
+  claim @screen.is_finished() or @has_reason_to_wait(now)
 
-  // What that card lacks has been asked for, or is in a batch that won't be slept through.
-  claim every query: Query {
-    if @screen.is_waiting_for(query, @ledger.answers) { @batcher.has_taken(query) }
-  }
+  // No card is dropped for a failed call while another call could answer its key.
+  claim @ledger.has_given_up(old @ledger, now)
 
-  claim if result is some(wake_at) {
-    (wake_at > now or (wake_at == now and @ledger.calls.size > (old @ledger).calls.size))
-      and @batcher.has_none_due(wake_at - 1us)
-      and (now >= @screen.layout.optional_by or wake_at <= @screen.layout.optional_by)
-  }
-
-  // No batch waits out the time of that card's slot, or of any other that wants one of its keys.
-  claim if @screen.layout.slots.get(@screen.sent.size) is some(slot) {
-    every query: Query {
-      if @screen.is_waiting_for(query, @ledger.answers) {
-        @batcher.is_in_time(query, now, slot.deadline)
-      }
-    }
-  }
-
-  claim if result is not none {
-    are_in_time(@batcher, fallbacks.plan(@screen, @ledger.answers, now).active, @screen.layout, now)
-  }
-
-  // No lookup waits in a batch for more than the window, or for over half of its time.
+  // No batch waits out the time of a slot that wants one of its keys, or longer than its window.
+  claim @is_in_time_for_next_slot(now)
+  claim @screen.is_finished()
+    or @is_in_time_for(fallbacks.plan(@screen, @ledger.answers, now).active, now)
   claim @batcher.keeps_time(old @batcher, now)
+
+  // No retry is spent only for cards that can't be shown.
+  claim @has_useful_retries(first_call)
+
+  // No call is recorded as sent before it was decided on, and no retry is early.
+  claim @ledger.has_sent_from(first_call, now)
+  claim has_timely_retries(@ledger, first_call, now)
+
+  // It never sleeps through a deadline, a batch or a retry, or on a key that's hopeless.
+  claim if result is some(wake_at) { @screen.has_no_cutoff_between(now, wake_at) }
+  claim if result is some(wake_at) { @batcher.has_none_due(wake_at - 1us) }
+  claim if result is some(wake_at) { @ledger.has_no_retry_time_between(now, wake_at) }
+  claim if result is some(wake_at) and wake_at > now { @ledger.has_none_to_give_up(now) }
+
+  // It asks to decide again at once only if it has sent a call.
+  claim if result is some(wake_at) {
+    wake_at > now or (wake_at == now and @ledger.calls.size > first_call)
+  }
 
   @ledger.give_up(now)
   @screen.send_settled(@ledger.answers, now)
@@ -155,8 +122,7 @@ fn Assembly.send_first_calls(
   claim result >= now
   claim @ledger.has_sent_from(old @ledger.calls.size, now)
   claim identical(@screen, old @screen) and @ledger.adds_first_calls_to(old @ledger)
-  claim are_in_time(@batcher, plan.active, @screen.layout, now)
-
+  claim @is_in_time_for(plan.active, now)
   claim @batcher.has_none_due(now) and @batcher.keeps_time(old @batcher, now)
 
   var ready = List<Call>()
@@ -233,10 +199,44 @@ pub fn Assembly.receive(edit self, call_number: Size, reply: Reply, now: Duratio
   @ledger.receive(call_number, reply, now)
 }
 
+// The next slot's best remaining card is waiting for data, and neither deadline has come.
+spec fn Assembly.has_reason_to_wait(self, now: Duration) -> Bool {
+  @screen.layout.slots.get(@screen.sent.size) is some(slot)
+    and now < slot.deadline
+    and now < @screen.layout.deadline
+    and @screen.must_wait(slot, @ledger.answers, now)
+}
+
+// What the card that holds up the screen lacks has been sent, or is batched in time for its slot.
+spec fn Assembly.is_in_time_for_next_slot(self, now: Duration) -> Bool {
+  slot = @screen.layout.slots.get(@screen.sent.size) else return true
+  every query: Query {
+    if @screen.is_waiting_for(query, @ledger.answers) {
+      @batcher.is_in_time(query, now, slot.deadline)
+    }
+  }
+}
+
+// What each of these cards lacks has been sent, or is batched in time for its slot.
+spec fn Assembly.is_in_time_for(self, active: [Contender], now: Duration) -> Bool {
+  are_in_time(@batcher, active, @screen.layout, now)
+}
+
 spec fn are_in_time(batcher: Batcher, active: [Contender], layout: Layout, now: Duration) -> Bool {
   every card in active {
     every query in card.unanswered {
       layout.slots.get(card.id.slot) is some(slot) and batcher.is_in_time(query, now, slot.deadline)
+    }
+  }
+}
+
+// Each retry from this number on is for a key of a card that could still be shown.
+spec fn Assembly.has_useful_retries(self, from: Int) -> Bool {
+  every number, record in @ledger.calls {
+    if number >= from and record.retry_of is not none {
+      every query: Query {
+        if record.call.asks(query) { retries.has_use_for(@screen, query, @ledger.answers) }
+      }
     }
   }
 }

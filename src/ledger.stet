@@ -327,6 +327,11 @@ pub spec fn Ledger.is_hopeless(self, query: Query, now: Duration) -> Bool {
   @has_only_failures(query) and not @may_retry(query, now)
 }
 
+// Every key that's hopeless has been failed.
+pub spec fn Ledger.has_none_to_give_up(self, now: Duration) -> Bool {
+  every query: Query { @answers.has(query) or not @is_hopeless(query, now) }
+}
+
 // The only new answers are failures, and they're for just the keys that were hopeless.
 pub spec fn Ledger.has_given_up(self, earlier: Ledger, now: Duration) -> Bool {
   every query: Query {

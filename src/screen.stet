@@ -216,6 +216,15 @@ pub spec fn Screen.must_wait(self, slot: Slot, answers: Answers, now: Duration) 
   }
 }
 
+// No waiting ends between these two times, and the layout's deadline isn't before the second.
+pub spec fn Screen.has_no_cutoff_between(self, now: Duration, until: Duration) -> Bool {
+  until <= @layout.deadline
+    and not (now < @layout.optional_by < until)
+    and every position, slot in @layout.slots {
+      position < @sent.size or not (now < slot.deadline < until)
+    }
+}
+
 // The next slot's best remaining card could make this query now, and has no answer to it.
 pub spec fn Screen.is_waiting_for(self, query: Query, answers: Answers) -> Bool {
   @layout.slots.get(@sent.size) is some(slot) and any rank, card in slot.cards {
