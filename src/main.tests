@@ -8,6 +8,9 @@ import ./timed_lines { Line }
 const example_layout: [u8] = embed "../examples/layout.json"
 const good_day: [u8] = embed "../examples/good-day.json"
 const bad_day: [u8] = embed "../examples/bad-day.json"
+const readme: [u8] = embed "../README.md"
+const lunch: [u8] = embed "../examples/lunch.json"
+const lunch_services: [u8] = embed "../examples/lunch-services.json"
 
 // Runs the scene on a machine that has the tool and these files, and on which no task is ever late.
 pub fn with_files(files: [(Str, [u8])], scene: fn()) {
@@ -35,6 +38,19 @@ fn summary(output: Str) -> List<Text> {
     :card(line) => "{line.card} {line.verdict.name}"
     :call(_) => none
     :done(line) => "{line.keys} keys in {line.calls} calls"
+  })
+}
+
+// Whether README.md has just these lines as an indented block.
+fn readme_shows(block: [u8]) -> Bool {
+  indented = block.utf8_lossy().lines().map(line => "    {line}\n").join("")
+  readme.contains("\n\n{indented}\n")
+}
+
+test "README.md's first run goes as it's shown" with scenarios {
+  with_files([("layout", lunch), ("services", lunch_services)], () => {
+    output = run_command("--no-times layout services").stdout
+    expect readme_shows(lunch) and readme_shows(lunch_services) and readme_shows(output)
   })
 }
 
