@@ -88,7 +88,7 @@ and 3 if the output was lost.
 
 ## The layout
 The first file is one JSON object. It needs `deadline_ms` and `slots`, and each card needs `name`
-and `required`. The other members may be left out.
+and `required`. The other members in these two tables may be left out.
 
 | Member | Meaning |
 |-|-|
